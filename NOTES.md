@@ -1,0 +1,15 @@
+# Notes
+
+## Open questions about the spec
+- **What is a "record streak"?** It's taken to be a run of consecutive items that each set a record, as in "three record days in a row". If it meant how long one record stood, that's the distance to the record's neighbor after.
+- **Is an item's "reign" the stretch that it dominates?** It's taken to be, so it reaches back as well as forward.
+- **Which of several tied items leads a stretch?** The earliest does, whichever rule for ties was chosen.
+- **May heights and widths be fractions?** They're taken to be whole numbers, so that areas compare exactly. A caller with fractions picks a smaller unit.
+
+## Rules that must always hold
+1. The neighbor that I'm given beats my item, and nothing between the two does.
+2. An item has no neighbor on a side only if nothing on that side beats it.
+3. Every consecutive stretch is credited to exactly one item, even with ties, and nothing in the stretch is better than that item.
+4. An item is called a record exactly when nothing before it beats it.
+5. The block that I'm given fits under the profile, and no larger one does.
+6. The comparisons grow only in proportion to the list's length.
