@@ -1,0 +1,103 @@
+// There are few levels, so that generated lists are full of ties.
+type Level = Int where 0 <= it <= 4
+
+fn all_before(standings: Standings) -> List<Size?> {
+  List.filled_by(standings.size, at => standings.before(at))
+}
+
+fn all_after(standings: Standings) -> List<Size?> {
+  List.filled_by(standings.size, at => standings.after(at))
+}
+
+test "an item's neighbors are the nearest that beat it" {
+  highs = scan([3, 1, 4, 2], greater, each(Ties.all))
+  expect all_before(highs) == [none, 0, none, 2]
+  expect all_after(highs) == [2, 2, none, none]
+
+  lows = scan([3, 1, 4, 2], lesser, each(Ties.all))
+  expect all_before(lows) == [none, none, 1, 1]
+  expect all_after(lows) == [1, none, 3, none]
+}
+
+test "a tie that counts ends a reign on both sides" {
+  standings = scan([9, 5, 1, 5, 5, 9], greater, :ties_count)
+  expect all_before(standings) == [none, 0, 1, 1, 3, 0]
+  expect all_after(standings) == [5, 3, 3, 4, 5, none]
+  expect standings.reign(3) == Stretch { start: 2, end: 4 }
+}
+
+test "a reign runs through the ties that are ignored" {
+  standings = scan([9, 5, 1, 5, 5, 9], greater, :ties_ignored)
+  expect all_before(standings) == [none, 0, 1, 0, 0, none]
+  expect all_after(standings) == [none, 5, 3, 5, 5, none]
+  expect standings.reign(3) == Stretch { start: 1, end: 5 }
+}
+
+test "items that differ can still tie" {
+  standings = scan(["fig", "plum", "pear", "quince"], (a, b) => a.size > b.size, :ties_count)
+  expect all_after(standings) == [1, 2, 3, none]
+}
+
+test "infinities are ordered, and the two zeros tie" {
+  standings = scan([F64.infinity(), 0.0, -F64.infinity(), -0.0], greater, :ties_count)
+  expect all_after(standings) == [none, 3, 3, none]
+}
+
+// The slow model: look outward from each item until something beats it.
+fn expect_plain_neighbors(levels: [Int], ties: Ties) {
+  standings = scan(levels, greater, ties)
+  expect standings.size == levels.size
+  for at, level in levels {
+    to_beat = if ties is :ties_count { level } else { level + 1 }
+    before = levels[..at].find_last_where(other => other >= to_beat)
+    after = levels[at + 1..].find_where(other => other >= to_beat).map(gap => at + 1 + gap)
+    expect standings.before(at) == before
+    expect standings.after(at) == after
+    expect standings.reign(at).start == (before else -1) + 1
+    expect standings.reign(at).end == (after else levels.size)
+  }
+}
+
+// Every way to rank up to six items, ties included, and the empty list too.
+fn short_lists() -> List<List<Int>> {
+  var lists = List<List<Int>>()
+  for size in 0..=6 {
+    for code in 0..size.pow(size) {
+      lists.push(List.filled_by(size, at => code / size.pow(at) % size))
+    }
+  }
+
+  lists
+}
+
+test "neighbors match a plain search on every short list" {
+  ties = each(Ties.all)
+  for levels in short_lists() { expect_plain_neighbors(levels, ties) }
+}
+
+test "neighbors match a plain search" (levels: List<Level>, ties: Ties) {
+  expect_plain_neighbors(levels.map(level => Int(level)), ties)
+}
+
+type Shape = rising | falling | flat | sawtooth | valley
+
+fn shaped(shape: Shape, size: Size) -> List<Int> {
+  List.filled_by(size, at => match shape {
+    :rising => at
+    :falling => -at
+    :flat => 0
+    :sawtooth => -(at % 100)
+    :valley => (at - size / 2).abs()
+  })
+}
+
+test "a scan makes at most three comparisons for each item" {
+  levels = shaped(each(Shape.all), each(0, 1, 20_000))
+  var comparisons = 0
+  _ = scan(levels, (a, b) => {
+    comparisons += 1
+    a > b
+  }, each(Ties.all))
+
+  expect comparisons <= 3 * levels.size
+}
