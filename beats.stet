@@ -82,3 +82,35 @@ pub fn Standings.reign(self, at: Size) -> Stretch {
 
   @reigns[at]
 }
+
+// The positions of the items that nothing earlier beats, in order. With :ties_count a record has
+// to better the one before it, and with :ties_ignored it's enough to equal it.
+pub fn Standings.records(self) -> List<Size> {
+  var records = List<Size>()
+  for at in 0..@size {
+    if @is_record(at) { records.push(at) }
+  }
+
+  records
+}
+
+pub fn Standings.is_record(self, at: Size) -> Bool {
+  require at < @size
+
+  @before(at) is none
+}
+
+// The unbroken runs of records, in order. A record that stands alone is a streak of one.
+pub fn Standings.record_streaks(self) -> List<Stretch> {
+  var streaks = List<Stretch>()
+  for at in 0..@size {
+    if not @is_record(at) { continue }
+    if streaks.last()?.end == at {
+      streaks[streaks.size - 1].end = at + 1
+    } else {
+      streaks.push(Stretch { start: at, end: at + 1 })
+    }
+  }
+
+  streaks
+}

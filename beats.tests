@@ -101,3 +101,34 @@ test "a scan makes at most three comparisons for each item" {
 
   expect comparisons <= 3 * levels.size
 }
+
+test "equaling a record sets one only if ties are ignored" {
+  levels = [2, 3, 3, 4, 1, 5]
+  strict = scan(levels, greater, :ties_count)
+  expect strict.records() == [0, 1, 3, 5]
+  expect strict.record_streaks().map(run => (run.start, run.end)) == [(0, 2), (3, 4), (5, 6)]
+
+  lenient = scan(levels, greater, :ties_ignored)
+  expect lenient.records() == [0, 1, 2, 3, 5]
+  expect lenient.record_streaks().map(run => (run.start, run.end)) == [(0, 4), (5, 6)]
+}
+
+test "records match a running best, and streaks group them" (levels: List<Level>, ties: Ties) {
+  var records = List<Size>(), best = -1
+  for at, level in levels {
+    if level > best or (level == best and ties is :ties_ignored) { records.push(at) }
+    best = max(best, level)
+  }
+
+  standings = scan(levels, greater, ties)
+  expect standings.records() == records
+
+  var in_streaks = List<Size>(), last_end = -1
+  for streak in standings.record_streaks() {
+    expect last_end < streak.start < streak.end
+    for at in streak.start..streak.end { in_streaks.push(at) }
+    last_end = streak.end
+  }
+
+  expect in_streaks == records
+}
