@@ -13,40 +13,43 @@ pub type Standings {
   pub readonly size: Size,
   // For each item, all that lies between its two neighbors.
   reigns: List<Stretch>,
-} where reigns.size == size
+  // For each item, the longest stretch that it leads.
+  territories: List<Stretch>,
+} where reigns.size == size and territories.size == size
 
 // Finds every item's neighbors in one pass. is_better(a, b) says whether a is strictly better than
 // b, and two items tie if neither is better. It has to be an order that a sort would accept, so
 // compare with > or <, and leave it to `ties` to say what happens to equal items.
 pub fn scan<T>(items: [T], is_better: fn(T, T) -> Bool, ties: Ties) -> Standings {
-  var reigns = List<Stretch>()
+  var reigns = List<Stretch>(), territories = List<Stretch>()
   reigns.reserve(items.size)
+  territories.reserve(items.size)
 
   // The items that nothing later has bettered yet. None is better than the one below it.
   var stack = List<Size>()
   for at in 0..items.size {
     while stack.last() is some(top) and is_better(items[at], items[top]) {
       reigns[top].end = min(reigns[top].end, at)  // A tie may have ended it already.
+      territories[top].end = at
       _ = stack.pop()
     }
 
-    var reign = Stretch { start: 0, end: items.size }
-    if stack.last() is some(top) {
-      reign.start = top + 1
-      is_tied = not is_better(items[top], items[at])
-      if is_tied {
-        match ties {
-          :ties_count => reigns[top].end = at
-          :ties_ignored => reign.start = reigns[top].start
-        }
+    start = if stack.last() is some(top) { top + 1 } else { 0 }
+    reigns.push(Stretch { start, end: items.size })
+    territories.push(Stretch { start, end: items.size })
+
+    // If the top isn't better than this item either, then they tie.
+    if stack.last() is some(top) and not is_better(items[top], items[at]) {
+      match ties {
+        :ties_count => reigns[top].end = at
+        :ties_ignored => reigns[at].start = reigns[top].start
       }
     }
 
-    reigns.push(reign)
     stack.push(at)
   }
 
-  Standings { size: items.size, reigns }
+  Standings { size: items.size, reigns, territories }
 }
 
 // A comparison for scan, under which the greater item wins. It panics on a NaN, which has no place
@@ -113,4 +116,31 @@ pub fn Standings.record_streaks(self) -> List<Stretch> {
   }
 
   streaks
+}
+
+// The longest stretch that this item leads. It leads exactly the stretches inside this one that
+// include it. A stretch is led by the earliest of its best items, whatever the rule for ties, since
+// going by reigns would credit a tied stretch twice or not at all.
+pub fn Standings.territory(self, at: Size) -> Stretch {
+  require at < @size
+
+  @territories[at]
+}
+
+// How many stretches this item leads. Over a list of n items, these add up to n * (n + 1) / 2.
+pub fn Standings.stretches_led(self, at: Size) -> i128 {
+  require at < @size
+
+  territory = @territories[at]
+  i128(at + 1 - territory.start) * (territory.end - at)
+}
+
+// The position of the item that leads a stretch, which mustn't be empty. It takes a step for each
+// time that the lead changes along the stretch.
+pub fn Standings.leader(self, stretch: Stretch) -> Size {
+  require stretch.start < stretch.end <= @size
+
+  var leader = stretch.start
+  while @territories[leader].end < stretch.end { leader = @territories[leader].end }
+  leader
 }

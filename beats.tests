@@ -132,3 +132,37 @@ test "records match a running best, and streaks group them" (levels: List<Level>
 
   expect in_streaks == records
 }
+
+test "a tied stretch goes to the earliest of its best items" {
+  standings = scan([1, 5, 5, 2], greater, each(Ties.all))
+  expect standings.leader(Stretch { start: 0, end: 4 }) == 1
+  expect standings.territory(1) == Stretch { start: 0, end: 4 }
+  expect standings.territory(2) == Stretch { start: 2, end: 4 }
+  expect List.filled_by(4, at => standings.stretches_led(at)) == [1, 6, 2, 1]
+}
+
+// The slow model: go through every stretch, and credit the first of its greatest items.
+fn expect_plain_credits(levels: [Int], ties: Ties) {
+  standings = scan(levels, greater, ties)
+  var credits = List.filled(levels.size, 0)
+  for start in 0..levels.size {
+    var best = start
+    for last in start..levels.size {
+      if levels[last] > levels[best] { best = last }
+      credits[best] += 1
+      expect standings.leader(Stretch { start, end: last + 1 }) == best
+      expect standings.territory(best).start <= start and last < standings.territory(best).end
+    }
+  }
+
+  for at, count in credits { expect standings.stretches_led(at) == count }
+}
+
+test "each stretch of every short list is credited once" {
+  ties = each(Ties.all)
+  for levels in short_lists() { expect_plain_credits(levels, ties) }
+}
+
+test "each stretch is credited once" (levels: List<Level>, ties: Ties) {
+  expect_plain_credits(levels.map(level => Int(level)), ties)
+}
