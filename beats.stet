@@ -2,6 +2,8 @@
 
 pub module
 
+part blocks
+
 // Whether an item is beaten by one that only ties with it.
 pub type Ties = ties_count | ties_ignored
 
