@@ -2,7 +2,7 @@
 
 pub module
 
-part blocks
+part blocks, proofs/scan
 
 // Whether an item is beaten by one that only ties with it.
 pub type Ties = ties_count | ties_ignored
@@ -18,6 +18,8 @@ pub type Standings {
   // For each item, the longest stretch that it leads.
   territories: List<Stretch>,
 } where reigns.size == size and territories.size == size
+  claim surround_their_items(@reigns, @size) and surround_their_items(@territories, @size)
+  claim never_overlap(@territories) and leave_no_gap(@territories)
 
 // Finds every item's neighbors in one pass. is_better(a, b) says whether a is strictly better than
 // b, and two items tie if neither is better. It has to be an order that a sort would accept, so
@@ -30,7 +32,15 @@ pub fn scan<T>(items: [T], is_better: fn(T, T) -> Bool, ties: Ties) -> Standings
   // The items that nothing later has bettered yet. None is better than the one below it.
   var stack = List<Size>()
   for at in 0..items.size {
+    invariant reigns.size == at and territories.size == at and past_top(stack) == at
+    invariant surround_their_items(reigns, items.size)
+    invariant matches_stack(territories, stack, items.size)
+
     while stack.last() is some(top) and is_better(items[at], items[top]) {
+      invariant reigns.size == at and territories.size == at
+      invariant surround_their_items(reigns, items.size)
+      invariant matches_stack(territories, stack, items.size)
+
       reigns[top].end = min(reigns[top].end, at)  // A tie may have ended it already.
       territories[top].end = at
       _ = stack.pop()
@@ -142,7 +152,23 @@ pub fn Standings.stretches_led(self, at: Size) -> i128 {
 pub fn Standings.leader(self, stretch: Stretch) -> Size {
   require stretch.start < stretch.end <= @size
 
+  // Every stretch has exactly one leader, even if the comparison wasn't a valid order.
+  claim stretch.start <= result < stretch.end
+  claim every at in 0..@size { @leads(at, stretch) == (at == result) }
+
   var leader = stretch.start
-  while @territories[leader].end < stretch.end { leader = @territories[leader].end }
+  while @territories[leader].end < stretch.end {
+    invariant stretch.start <= leader < stretch.end and @territories[leader].start <= stretch.start
+
+    leader = @territories[leader].end
+  }
+
   leader
+}
+
+// The claims above are written in terms of these definitions.
+
+// The stretch includes the item, and lies inside its territory.
+pub spec fn Standings.leads(self, at: Size, stretch: Stretch) -> Bool {
+  at < @size and @territory(at).start <= stretch.start <= at < stretch.end <= @territory(at).end
 }
