@@ -25,6 +25,23 @@ pub type Standings {
 // b, and two items tie if neither is better. It has to be an order that a sort would accept, so
 // compare with > or <, and leave it to `ties` to say what happens to equal items.
 pub fn scan<T>(items: [T], is_better: fn(T, T) -> Bool, ties: Ties) -> Standings {
+  spec is_order = is_strict_weak_order(items, is_better)
+
+  claim result.size == items.size
+
+  // A neighbor beats its item, and nothing between them does. If there's none, nothing does.
+  claim if is_order {
+    every at in 0..items.size {
+      is_neighbor_before(items, is_better, ties, at, result.before(at))
+        and is_neighbor_after(items, is_better, ties, at, result.after(at))
+    }
+  }
+
+  // In its territory, an item is better than all before it, and no worse than any after it.
+  claim if is_order {
+    every at in 0..items.size { is_first_best(items, is_better, at, result.territory(at)) }
+  }
+
   var reigns = List<Stretch>(), territories = List<Stretch>()
   reigns.reserve(items.size)
   territories.reserve(items.size)
@@ -35,11 +52,26 @@ pub fn scan<T>(items: [T], is_better: fn(T, T) -> Bool, ties: Ties) -> Standings
     invariant reigns.size == at and territories.size == at and past_top(stack) == at
     invariant surround_their_items(reigns, items.size)
     invariant matches_stack(territories, stack, items.size)
+    invariant every seen in 0..at { reigns[seen].end <= territories[seen].end }
+    invariant if is_order { reach_back(items, is_better, ties, reigns) }
+    invariant if is_order { reach_forward(items, is_better, ties, reigns) }
+
+    // A tie stops a territory on its way back, but not on its way forward.
+    invariant if is_order { reach_back(items, is_better, :ties_count, territories) }
+    invariant if is_order { reach_forward(items, is_better, :ties_ignored, territories) }
 
     while stack.last() is some(top) and is_better(items[at], items[top]) {
       invariant reigns.size == at and territories.size == at
       invariant surround_their_items(reigns, items.size)
       invariant matches_stack(territories, stack, items.size)
+      invariant every seen in 0..at { reigns[seen].end <= territories[seen].end }
+      invariant if is_order { reach_back(items, is_better, ties, reigns) }
+      invariant if is_order { reach_forward(items, is_better, ties, reigns) }
+      invariant if is_order { reach_back(items, is_better, :ties_count, territories) }
+      invariant if is_order { reach_forward(items, is_better, :ties_ignored, territories) }
+      invariant if is_order {
+        every passed in past_top(stack)..at { is_better(items[at], items[passed]) }
+      }
 
       reigns[top].end = min(reigns[top].end, at)  // A tie may have ended it already.
       territories[top].end = at
@@ -94,6 +126,8 @@ pub fn Standings.after(self, at: Size) -> Size? {
 // The stretch that this item dominates: the longest one around it in which no other item beats it.
 pub fn Standings.reign(self, at: Size) -> Stretch {
   require at < @size
+
+  claim result.start == (@before(at) else -1) + 1 and result.end == (@after(at) else @size)
 
   @reigns[at]
 }
@@ -171,4 +205,54 @@ pub fn Standings.leader(self, stretch: Stretch) -> Size {
 // The stretch includes the item, and lies inside its territory.
 pub spec fn Standings.leads(self, at: Size, stretch: Stretch) -> Bool {
   at < @size and @territory(at).start <= stretch.start <= at < stretch.end <= @territory(at).end
+}
+
+pub spec fn does_beat<T: Exact>(a: T, b: T, is_better: fn(T, T) -> Bool, ties: Ties) -> Bool {
+  match ties {
+    :ties_count => not is_better(b, a)
+    :ties_ignored => is_better(a, b)
+  }
+}
+
+pub spec fn is_neighbor_before<T: Exact>(
+  items: [T],
+  is_better: fn(T, T) -> Bool,
+  ties: Ties,
+  at: Int,
+  neighbor: Size?,
+) -> Bool {
+  0 <= at < items.size
+    and (if neighbor is some(found) {
+      found < at and does_beat(items[found], items[at], is_better, ties)
+    })
+    and every between in (neighbor else -1) + 1..at {
+      not does_beat(items[between], items[at], is_better, ties)
+    }
+}
+
+pub spec fn is_neighbor_after<T: Exact>(
+  items: [T],
+  is_better: fn(T, T) -> Bool,
+  ties: Ties,
+  at: Int,
+  neighbor: Size?,
+) -> Bool {
+  0 <= at < items.size
+    and (if neighbor is some(found) {
+      at < found < items.size and does_beat(items[found], items[at], is_better, ties)
+    })
+    and every between in at + 1..(neighbor else items.size) {
+      not does_beat(items[between], items[at], is_better, ties)
+    }
+}
+
+pub spec fn is_first_best<T: Exact>(
+  items: [T],
+  is_better: fn(T, T) -> Bool,
+  at: Int,
+  stretch: Stretch,
+) -> Bool {
+  stretch.start <= at < stretch.end <= items.size
+    and (every earlier in stretch.start..at { is_better(items[at], items[earlier]) })
+    and every later in at + 1..stretch.end { not is_better(items[later], items[at]) }
 }

@@ -49,3 +49,35 @@ spec fn matches_stack(territories: [Stretch], stack: [Size], size: Int) -> Bool 
         or (territory.end == next and past_top(stack) <= territory.start)
     }
 }
+
+// Each stretch begins just after the nearest earlier item that beats its own.
+spec fn reach_back<T: Exact>(
+  items: [T],
+  is_better: fn(T, T) -> Bool,
+  ties: Ties,
+  stretches: [Stretch],
+) -> Bool {
+  every at, stretch in stretches {
+    stretch.start <= at < items.size
+      and (stretch.start == 0 or does_beat(items[stretch.start - 1], items[at], is_better, ties))
+      and every between in stretch.start..at {
+        not does_beat(items[between], items[at], is_better, ties)
+      }
+  }
+}
+
+// Each stretch ends at the nearest later item that beats its own, if one has been seen.
+spec fn reach_forward<T: Exact>(
+  items: [T],
+  is_better: fn(T, T) -> Bool,
+  ties: Ties,
+  stretches: [Stretch],
+) -> Bool {
+  every at, stretch in stretches {
+    at < stretch.end <= items.size
+      and (stretch.end == items.size or does_beat(items[stretch.end], items[at], is_better, ties))
+      and every between in at + 1..min(stretch.end, stretches.size) {
+        not does_beat(items[between], items[at], is_better, ties)
+      }
+  }
+}
