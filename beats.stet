@@ -29,6 +29,9 @@ pub fn scan<T>(items: [T], is_better: fn(T, T) -> Bool, ties: Ties) -> Standings
 
   claim result.size == items.size
 
+  // It makes at most three comparisons for each item, whatever they answer.
+  claim compare.calls.size <= 3 * items.size
+
   // A neighbor beats its item, and nothing between them does. If there's none, nothing does.
   claim if is_order {
     every at in 0..items.size {
@@ -49,6 +52,7 @@ pub fn scan<T>(items: [T], is_better: fn(T, T) -> Bool, ties: Ties) -> Standings
   // The items that nothing later has bettered yet. None is better than the one below it.
   var stack = List<Size>()
   for at in 0..items.size {
+    invariant compare.calls.size + stack.size <= 3 * at
     invariant reigns.size == at and territories.size == at and past_top(stack) == at
     invariant surround_their_items(reigns, items.size)
     invariant matches_stack(territories, stack, items.size)
@@ -60,7 +64,8 @@ pub fn scan<T>(items: [T], is_better: fn(T, T) -> Bool, ties: Ties) -> Standings
     invariant if is_order { reach_back(items, is_better, :ties_count, territories) }
     invariant if is_order { reach_forward(items, is_better, :ties_ignored, territories) }
 
-    while stack.last() is some(top) and is_better(items[at], items[top]) {
+    while stack.last() is some(top) and compare(items[at], items[top], is_better) {
+      invariant compare.calls.size + stack.size <= 3 * at
       invariant reigns.size == at and territories.size == at
       invariant surround_their_items(reigns, items.size)
       invariant matches_stack(territories, stack, items.size)
@@ -83,7 +88,7 @@ pub fn scan<T>(items: [T], is_better: fn(T, T) -> Bool, ties: Ties) -> Standings
     territories.push(Stretch { start, end: items.size })
 
     // If the top isn't better than this item either, then they tie.
-    if stack.last() is some(top) and not is_better(items[top], items[at]) {
+    if stack.last() is some(top) and not compare(items[top], items[at], is_better) {
       match ties {
         :ties_count => reigns[top].end = at
         :ties_ignored => reigns[at].start = reigns[top].start
@@ -95,6 +100,9 @@ pub fn scan<T>(items: [T], is_better: fn(T, T) -> Bool, ties: Ties) -> Standings
 
   Standings { size: items.size, reigns, territories }
 }
+
+// scan makes every comparison through here, so that its claim can count them.
+fn compare<T>(a: T, b: T, is_better: fn(T, T) -> Bool) -> Bool { is_better(a, b) }
 
 // A comparison for scan, under which the greater item wins. It panics on a NaN, which has no place
 // in any order, and would silently spoil the answers for the items around it.
