@@ -143,6 +143,13 @@ pub fn Standings.reign(self, at: Size) -> Stretch {
 // The positions of the items that nothing earlier beats, in order. With :ties_count a record has
 // to better the one before it, and with :ties_ignored it's enough to equal it.
 pub fn Standings.records(self) -> List<Size> {
+  claim every at in result { at < @size and @before(at) is none }
+  claim every at in 0..@size {
+    if @before(at) is none { result.has(at) }
+  }
+
+  claim every next in 1..result.size { result[next - 1] < result[next] }
+
   var records = List<Size>()
   for at in 0..@size {
     if @is_record(at) { records.push(at) }
@@ -154,13 +161,31 @@ pub fn Standings.records(self) -> List<Size> {
 pub fn Standings.is_record(self, at: Size) -> Bool {
   require at < @size
 
-  @before(at) is none
+  claim result == (@before(at) is none)
+
+  @reigns[at].start == 0
 }
 
 // The unbroken runs of records, in order. A record that stands alone is a streak of one.
 pub fn Standings.record_streaks(self) -> List<Stretch> {
+  // The streaks hold all the records and nothing else, and no two of them touch.
+  claim every streak in result { streak.start < streak.end <= @size }
+  claim every streak in result {
+    every at in streak.start..streak.end { @is_record(at) }
+  }
+
+  claim every at in 0..@size {
+    if @is_record(at) {
+      any streak in result { streak.start <= at < streak.end }
+    }
+  }
+
+  claim every next in 1..result.size { result[next - 1].end < result[next].start }
+
   var streaks = List<Stretch>()
   for at in 0..@size {
+    invariant every streak in streaks { streak.start < streak.end <= at }
+
     if not @is_record(at) { continue }
     if streaks.last()?.end == at {
       streaks[streaks.size - 1].end = at + 1
