@@ -2,7 +2,7 @@
 
 pub module
 
-part blocks, proofs/scan
+part blocks, proofs/blocks, proofs/scan
 
 // Whether an item is beaten by one that only ties with it.
 pub type Ties = ties_count | ties_ignored

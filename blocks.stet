@@ -23,16 +23,43 @@ TooWide is Shown {
 // The block with the largest area under bars that stand side by side, or none if they have no area.
 // If several are equally large, it's the one that begins furthest left, and then the tallest.
 pub fn largest_block(bars: [Bar]) -> Block? fails TooWide {
+  claim fails == (edge(bars, bars.size) > Int.max_value())
+
+  // The block is where it says it is, and fits under its bars.
+  claim if succeeds and result is some(block) { block.area() > 0 and stands_under(bars, block) }
+
+  // No rectangle that fits under a run of bars is larger.
+  claim if succeeds {
+    every stretch: Stretch {
+      every height: Length {
+        if fits(bars, stretch, height) { width_of(bars, stretch) * height <= area_of(result) }
+      }
+    }
+  }
+
   edges = edges_of(bars)
 
   // A largest block is as high as its lowest bar, and spreads until it meets a lower one.
   standings = scan(bars, is_lower, :ties_ignored)
   var largest: Block? = none
   for at, bar in bars {
+    invariant if largest is some(found) { found.area() > 0 and stands_under(bars, found) }
+    invariant every tried in 0..at {
+      width_of(bars, standings.reigns[tried]) * bars[tried].height <= area_of(largest)
+    }
+
     reign = standings.reign(at)
     left = edges[reign.start]
     block = Block { bars: reign, left, width: edges[reign.end] - left, height: bar.height }
     if replaces(block, largest) { largest = block }
+  }
+
+  prove every stretch: Stretch {
+    every height: Length {
+      if fits(bars, stretch, height) { width_of(bars, stretch) * height <= area_of(largest) }
+    }
+  } by {
+    reigns_are_enough(bars, standings.reigns, area_of(largest), stretch, height)
   }
 
   largest
@@ -48,6 +75,11 @@ fn is_lower(a: Bar, b: Bar) -> Bool { a.width > 0 and (b.width == 0 or a.height 
 
 // Where each bar begins, and then where the last one ends.
 fn edges_of(bars: [Bar]) -> List<Length> fails TooWide {
+  claim fails == (edge(bars, bars.size) > Int.max_value())
+  claim if succeeds {
+    result.size == bars.size + 1 and every at, left in result { left == edge(bars, at) }
+  }
+
   var edges: List<Length> = [0]
   edges.reserve(bars.size)
   for at, bar in bars {
@@ -55,4 +87,30 @@ fn edges_of(bars: [Bar]) -> List<Length> fails TooWide {
   }
 
   edges
+}
+
+// The claims above are written in terms of these definitions.
+
+// The total width of the bars before this position.
+pub spec fn edge(bars: [Bar], at: Int) -> Int {
+  if 0 <= at <= bars.size { bars[..at].sum(bar => Int(bar.width)) } else { 0 }
+}
+
+pub spec fn width_of(bars: [Bar], stretch: Stretch) -> Int {
+  edge(bars, stretch.end) - edge(bars, stretch.start)
+}
+
+pub spec fn fits(bars: [Bar], stretch: Stretch, height: Int) -> Bool {
+  stretch.start < stretch.end <= bars.size
+    and every at in stretch.start..stretch.end { bars[at].width == 0 or height <= bars[at].height }
+}
+
+pub spec fn stands_under(bars: [Bar], block: Block) -> Bool {
+  fits(bars, block.bars, block.height)
+    and block.left == edge(bars, block.bars.start)
+    and block.width == width_of(bars, block.bars)
+}
+
+pub spec fn area_of(block: Block?) -> Int {
+  if block is some(found) { found.width * found.height } else { 0 }
 }

@@ -1,0 +1,51 @@
+// Why largest_block only has to try one block for each bar. None of this is compiled.
+
+part of beats
+
+// A rectangle that fits lies inside the block that's made from its lowest bar's reign.
+proof fn reigns_are_enough(
+  bars: [Bar],
+  reigns: [Stretch],
+  area: Int,
+  stretch: Stretch,
+  height: Int,
+) {
+  require reigns.size == bars.size
+  require reach_back(bars, is_lower, :ties_ignored, reigns)
+  require reach_forward(bars, is_lower, :ties_ignored, reigns)
+  require area >= 0,
+    every at in 0..bars.size { width_of(bars, reigns[at]) * bars[at].height <= area }
+  require height >= 0, fits(bars, stretch, height)
+
+  claim width_of(bars, stretch) * height <= area
+
+  lowest = lowest_bar(bars, stretch.start, stretch.end)
+  reign = reigns[lowest]
+  prove reign.start <= stretch.start and stretch.end <= reign.end
+  edges_rise(bars, reign.start, stretch.start)
+  edges_rise(bars, stretch.start, stretch.end)
+  edges_rise(bars, stretch.end, reign.end)
+  if bars[lowest].width == 0 {
+    prove width_of(bars, stretch) == 0
+  } else {
+    prove width_of(bars, stretch) * height <= width_of(bars, reign) * bars[lowest].height
+  }
+}
+
+spec fn lowest_bar(bars: [Bar], start: Int, end: Int) -> Int {
+  require 0 <= start < end <= bars.size
+  decreases end - start
+
+  claim start <= result < end and every at in start..end { not is_lower(bars[at], bars[result]) }
+
+  if end == start + 1 { return start }
+  so_far = lowest_bar(bars, start, end - 1)
+  if is_lower(bars[end - 1], bars[so_far]) { end - 1 } else { so_far }
+}
+
+proof fn edges_rise(bars: [Bar], start: Int, end: Int) {
+  require 0 <= start <= end <= bars.size
+
+  claim edge(bars, start) <= edge(bars, end)
+  claim if every at in start..end { bars[at].width == 0 } { edge(bars, start) == edge(bars, end) }
+}
