@@ -4,6 +4,8 @@ pub module
 
 part blocks, proofs/blocks, proofs/scan
 
+must only panic explicitly
+
 // Whether an item is beaten by one that only ties with it.
 pub type Ties = ties_count | ties_ignored
 
@@ -27,6 +29,7 @@ pub type Standings {
 pub fn scan<T>(items: [T], is_better: fn(T, T) -> Bool, ties: Ties) -> Standings {
   spec is_order = is_strict_weak_order(items, is_better)
 
+  claim terminates
   claim result.size == items.size
 
   // It makes at most three comparisons for each item, whatever they answer.
@@ -113,7 +116,11 @@ pub fn greater<T: Ordered>(a: T, b: T) -> Bool {
 }
 
 // The same, but the lesser item wins.
-pub fn lesser<T: Ordered>(a: T, b: T) -> Bool { greater(b, a) }
+pub fn lesser<T: Ordered>(a: T, b: T) -> Bool {
+  require a == a and b == b
+
+  a < b
+}
 
 // The position of the nearest earlier item that beats this one.
 pub fn Standings.before(self, at: Size) -> Size? {
@@ -218,6 +225,8 @@ pub fn Standings.stretches_led(self, at: Size) -> i128 {
 // time that the lead changes along the stretch.
 pub fn Standings.leader(self, stretch: Stretch) -> Size {
   require stretch.start < stretch.end <= @size
+
+  claim terminates
 
   // Every stretch has exactly one leader, even if the comparison wasn't a valid order.
   claim stretch.start <= result < stretch.end
