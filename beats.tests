@@ -1,3 +1,6 @@
+import sim
+import tasks
+
 // There are few levels, so that generated lists are full of ties.
 type Level = Int where 0 <= it <= 4
 
@@ -165,4 +168,17 @@ test "each stretch of every short list is credited once" {
 
 test "each stretch is credited once" (levels: List<Level>, ties: Ties) {
   expect_plain_credits(levels.map(level => Int(level)), ties)
+}
+
+test "a NaN anywhere in a list stops the scan" {
+  sim.allow_panics(2)
+  var readings = [1.0, 3.0, 2.0]
+  readings[each(0..3)] = 0.0 / 0.0
+  expect tasks.isolated(() => scan(readings, greater, :ties_count).size) fails tasks.StopReport {
+    ..,
+  }
+
+  expect tasks.isolated(() => scan(readings, lesser, :ties_count).size) fails tasks.StopReport {
+    ..,
+  }
 }

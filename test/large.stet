@@ -1,0 +1,31 @@
+// Runs millions of items through a built program. These shapes fill the stack, and would take hours
+// if any call searched outward from each item.
+import beats { Bar, Stretch }
+
+const size = 2_000_000
+
+fn confirm(holds: Bool, what: Str) {
+  if not holds { panic("wrong at full size: {what}") }
+}
+
+fn main() {
+  flat = List.filled(size, 7)
+  rising = List.filled_by(size, at => at)
+  falling = rising.reversed()
+  for (heights, record_count, leader, area) in [
+    (flat, size, 0, 7 * size),
+    (rising, size, size - 1, size * size / 4),
+    (falling, 1, 0, size * size / 4),
+  ] {
+    standings = beats.scan(heights, beats.greater, :ties_ignored)
+    confirm(standings.records().size == record_count, "records")
+    confirm(standings.record_streaks() == [Stretch { start: 0, end: record_count }], "streaks")
+    confirm(standings.leader(Stretch { start: 0, end: size }) == leader, "leader")
+
+    var credited: i128 = 0
+    for at in 0..size { credited += standings.stretches_led(at) }
+    confirm(credited == size * (size + 1) / 2, "stretches credited")
+
+    confirm(beats.largest_block(heights.map(height => Bar { height }))?.area() == area, "block")
+  }
+}
