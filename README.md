@@ -1,2 +1,67 @@
 # beats
-A Stet package that finds, for each item in a list, the nearest one on either side that beats it.
+A Stet package that finds, for each item in a list, the nearest one on either side that beats it: "the warmest since March", or how long a price took to be topped. One pass also gives the records, the stretch that each item dominates, and the largest rectangle under a row of bars.
+
+Add it to your project with `stet add PATH_TO_THIS_FOLDER local/beats`.
+
+```stet
+import local/beats { Bar, Stretch }
+
+test "prices" {
+  prices = beats.scan([30, 50, 20, 40, 50, 60], beats.greater, :ties_ignored)
+  expect prices.before(3) == 1  // 40 was the highest since the first 50,
+  expect prices.after(1) == 5  // and that wasn't topped until the 60,
+  expect prices.after(5) is none  // which still stands.
+  expect prices.reign(3) == Stretch { start: 2, end: 4 }
+  expect prices.records() == [0, 1, 4, 5]
+}
+
+test "the largest block" {
+  block = beats.largest_block([Bar { height: 9, width: 4 }, Bar { height: 6, width: 10 }])
+  expect block?.area() == 84
+}
+```
+
+demo/main.stet is a whole program that prints a weather report. Build it with `stet build demo/main.stet -o tmp/demo`, and run `tmp/demo`.
+
+## Neighbors
+`scan(items, is_better, ties)` takes items of any type, and returns `Standings`.
+- `is_better(a, b)` says whether a is strictly better than b. Pass `beats.greater`, `beats.lesser` or your own, such as `(a, b) => beats.greater(a.high, b.high)`. It has to be an order that a sort would accept (a strict weak order), or the answers may be wrong. `>=` isn't one, and nor is `>` where there's a NaN, so `greater` and `lesser` panic on a NaN.
+- `ties` is `:ties_count` if an equal item beats another, and `:ties_ignored` if it doesn't.
+
+Items are named by their positions. A `Stretch` includes its `start` and not its `end`. A position outside the list, or an empty stretch, is a caller's mistake and panics.
+
+| Method | What it returns |
+|-|-|
+| `before(at)`, `after(at)` | The nearest item on that side that beats this one, or none. |
+| `reign(at)` | The stretch that it dominates, which is all that lies between those two. |
+| `is_record(at)`, `records()` | Whether nothing earlier beats it, and all such items. Equaling a record sets one only if ties are ignored. |
+| `record_streaks()` | The unbroken runs of records. |
+| `leader(stretch)` | The item that a stretch is credited to: the earliest of its best, under either rule for ties. |
+| `territory(at)` | The longest stretch that it leads. This differs from its reign only where there are ties. |
+| `stretches_led(at)` | How many stretches it leads. Weight each item by this to add up the best of every stretch. |
+
+`scan`, `records` and `record_streaks` take time in proportion to the list, `leader` at most in proportion to its stretch, and the rest constant time. Ten million Ints take about 0.1 to 0.3 s to scan, and the result holds 32 bytes an item.
+
+## The largest block
+`largest_block(bars)` returns a `Block` with its `left` edge, `width`, `height`, `area()` and the stretch of `bars` that it spans, or none if the profile has no area. Of equally large blocks it picks the leftmost, and then the tallest.
+
+Heights and widths are whole numbers from 0 up, so measure fractions in a smaller unit. A width is 1 unless you give it, and a bar of width 0 blocks nothing. The call fails with `TooWide` if the widths add up to more than an Int holds.
+
+## What's proved
+For any valid order, and both rules for ties:
+- A neighbor beats its item, and nothing between them does. An item has no neighbor on a side exactly when nothing there beats it. Its reign is all that lies between its neighbors.
+- The records are exactly the items that nothing earlier beats, in order, and the streaks are exactly their unbroken runs.
+- A stretch's leader is the earliest of its best items.
+
+Even if the comparison isn't a valid order:
+- Every stretch is credited to exactly one of its items.
+- A scan of n items ends, and makes at most 3n comparisons. The proof counts the calls of the one helper that compares, and a test counts the calls of the comparison itself.
+
+Those proofs are checked for Int items under an arbitrary table of which beats which, standing in for any comparison that always gives a pair the same answer.
+
+For any bars:
+- The block is where it says it is, it fits, and no rectangle under any run of bars is larger. There's none only if no such rectangle has any area, and `TooWide` is raised exactly when the total width doesn't fit.
+
+**Only tested:** the count that `stretches_led` gives, the choice among equally large blocks, and that the running time stays small on two million items.
+
+**Checked at run time:** that positions are in range, that lengths aren't negative, and that `greater` and `lesser` get no NaN. Nothing checks that your own comparison is a valid order.
