@@ -44,6 +44,8 @@ pub fn largest_block(bars: [Bar]) -> Block? fails TooWide {
   var largest: Block? = none
   for at, bar in bars {
     invariant if largest is some(found) { found.area() > 0 and stands_under(bars, found) }
+
+    // No bar that has been tried made a larger block.
     invariant every tried in 0..at {
       width_of(bars, standings.reigns[tried]) * bars[tried].height <= area_of(largest)
     }

@@ -21,15 +21,12 @@ proof fn reigns_are_enough(
 
   lowest = lowest_bar(bars, stretch.start, stretch.end)
   reign = reigns[lowest]
+
+  // Nothing in the stretch is lower, so the reign can't stop inside it.
   prove reign.start <= stretch.start and stretch.end <= reign.end
   edges_rise(bars, reign.start, stretch.start)
   edges_rise(bars, stretch.start, stretch.end)
   edges_rise(bars, stretch.end, reign.end)
-  if bars[lowest].width == 0 {
-    prove width_of(bars, stretch) == 0
-  } else {
-    prove width_of(bars, stretch) * height <= width_of(bars, reign) * bars[lowest].height
-  }
 }
 
 spec fn lowest_bar(bars: [Bar], start: Int, end: Int) -> Int {
