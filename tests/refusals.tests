@@ -1,0 +1,70 @@
+// A caller's mistake has to panic, and never get an answer that looks right. Each test also tries
+// the values just inside the limit, so that refusing too much fails it too.
+import beats { Bar, Stretch }
+import sim
+import tasks
+
+fn does_panic(call: concurrent fn()) -> Bool {
+  sim.allow_panics(1)
+  tasks.isolated(call) catch stop { return stop.reason is :panic }
+  false
+}
+
+type Question = before | after | reign | is_record | territory | stretches_led
+
+test "a position is refused exactly when it's outside the list" {
+  size = each(0, 3)
+  standings = beats.scan(List.filled(size, 7), beats.greater, :ties_count)
+  question = each(Question.all)
+  at = each(Int.min_value(), -1, 0, 2, 3, 4, Int.max_value())
+  was_refused = does_panic(() => match question {
+    :before => _ = standings.before(at)
+    :after => _ = standings.after(at)
+    :reign => _ = standings.reign(at)
+    :is_record => _ = standings.is_record(at)
+    :territory => _ = standings.territory(at)
+    :stretches_led => _ = standings.stretches_led(at)
+  })
+
+  expect was_refused == (at < 0 or at >= size)
+}
+
+test "a stretch is refused exactly when it's empty, backward or outside the list" {
+  size = each(0, 3)
+  standings = beats.scan(List.filled(size, 7), beats.greater, :ties_count)
+  start = each(-1..=4)
+  end = each(-1..=4)
+  was_refused = does_panic(() => { _ = standings.leader(Stretch { start, end }) })
+  expect was_refused == (start < 0 or end <= start or end > size)
+}
+
+test "a bar is refused exactly when its height or its width is negative" {
+  height = each(Int.min_value(), -1, 0, 1)
+  width = each(Int.min_value(), -1, 0, 1)
+  expect does_panic(() => { _ = Bar { height, width } }) == (height < 0 or width < 0)
+}
+
+test "a bar can't be given a negative length later" {
+  length = each(-1, 0)
+  is_height = each(true, false)
+  was_refused = does_panic(() => {
+    var bar = Bar { height: 1 }
+    if is_height { bar.height = length } else { bar.width = length }
+    _ = bar
+  })
+
+  expect was_refused == (length < 0)
+}
+
+test "greater and lesser refuse a NaN on either side, and no other float" {
+  a = each(0.0 / 0.0, 1.0, F64.infinity())
+  b = each(0.0 / 0.0, 1.0, -F64.infinity())
+  expect does_panic(() => { _ = beats.greater(a, b) }) == (a.is_nan() or b.is_nan())
+  expect does_panic(() => { _ = beats.lesser(a, b) }) == (a.is_nan() or b.is_nan())
+}
+
+test "a NaN is refused inside a tuple too, even where it wouldn't decide the order" {
+  reading = each(0.0 / 0.0, 1.0)
+  expect does_panic(() => { _ = beats.greater((2, reading), (1, 0.0)) }) == reading.is_nan()
+  expect does_panic(() => { _ = beats.lesser((1, 0.0), (2, reading)) }) == reading.is_nan()
+}
