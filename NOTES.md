@@ -13,3 +13,8 @@
 4. An item is called a record exactly when nothing before it beats it.
 5. The block that I'm given fits under the profile, and no larger one does.
 6. The comparisons grow only in proportion to the list's length.
+7. Of equally large blocks, I'm given the leftmost, and then the tallest.
+8. A position outside the list, an empty stretch or a negative length is refused, and gets no answer.
+
+## Other rules
+- The `bars` that a block spans include any bars of width 0 at either of its ends.

@@ -23,6 +23,11 @@ test "a bar with no width doesn't split a block" {
   expect largest_block(profile([(5, 2), (0, 0), (5, 2)]))?.area() == 20
 }
 
+test "a block's bars include those with no width at its ends" {
+  expect largest_block(profile([(1, 1), (0, 0), (5, 2), (9, 0), (1, 1)]))?.bars
+    == Stretch { start: 1, end: 4 }
+}
+
 test "a profile with no area has no block" {
   expect largest_block([]) is none
   expect largest_block(profile([(0, 4), (7, 0)])) is none
@@ -32,21 +37,21 @@ test "the largest lengths give an exact area, and a wider profile is refused" {
   most = Int.max_value()
   expect largest_block(profile([(most, most - 1), (most, 1)]))?.area() == i128(most) * most
   expect largest_block(profile([(1, most), (1, 1)])) fails TooWide {}
+  expect "{TooWide {}}" == "the bars' widths add up to more than an Int can hold"
 }
 
-type Small = Int where 0 <= it <= 4
-
 // The slow model cuts the bars into columns of width 1, and tries every run of those.
-test "it finds the leftmost of the largest blocks" (pairs: List<(Small, Small)>) {
-  bars = pairs.map(((height, width)) => Bar { height, width })
+fn expect_plain_block(bars: [Bar]) {
   columns = bars.flat_map(bar => List.filled(bar.width, bar.height))
-  var best_area = 0, best_left = 0
+  var best_area = 0, best_left = 0, best_height = 0
   for left in 0..columns.size {
     var height = columns[left]
     for right in left..columns.size {
       height = min(height, columns[right])
       area = height * (right + 1 - left)
-      if area > best_area { (best_area, best_left) = (area, left) }
+      if (area, -left, height) > (best_area, -best_left, best_height) {
+        (best_area, best_left, best_height) = (area, left, height)
+      }
     }
   }
 
@@ -55,8 +60,23 @@ test "it finds the leftmost of the largest blocks" (pairs: List<(Small, Small)>)
     return
   }
 
-  expect block.area() == best_area and block.left == best_left
+  expect block.area() == best_area and block.left == best_left and block.height == best_height
   expect columns[block.left..block.left + block.width].min() == block.height
   expect bars[..block.bars.start].sum(bar => Int(bar.width)) == block.left
   expect bars[block.bars.start..block.bars.end].sum(bar => Int(bar.width)) == block.width
+}
+
+type Small = Int where 0 <= it <= 4
+
+test "it finds the leftmost, then tallest, of the largest blocks" (pairs: List<(Small, Small)>) {
+  expect_plain_block(pairs.map(((height, width)) => Bar { height, width }))
+}
+
+// Generated profiles seldom have two largest blocks at the same edge, so this tries them all.
+test "it matches the model on every short profile" {
+  kinds = List.filled_by(15, kind => Bar { height: kind / 3, width: kind % 3 })
+  size = each(0..=4)
+  for code in 0..kinds.size.pow(size) {
+    expect_plain_block(List.filled_by(size, at => kinds[code / kinds.size.pow(at) % kinds.size]))
+  }
 }
