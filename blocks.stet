@@ -12,7 +12,11 @@ pub data Bar { height: Length, width: Length = 1 }
 // edge of the first bar in the profile.
 pub data Block { bars: Stretch, left: Length, width: Length, height: Length }
 
-pub fn Block.area(self) -> i128 { i128(@width) * @height }
+pub fn Block.area(self) -> i128 {
+  claim result == @width * @height
+
+  i128(@width) * @height
+}
 
 pub data TooWide {}
 
@@ -23,6 +27,7 @@ TooWide is Shown {
 // The block with the largest area under bars that stand side by side, or none if they have no area.
 // If several are equally large, it's the one that begins furthest left, and then the tallest.
 pub fn largest_block(bars: [Bar]) -> Block? fails TooWide {
+  claim terminates
   claim fails == (edge(bars, bars.size) > Int.max_value())
 
   // The block is where it says it is, and fits under its bars.
@@ -37,11 +42,21 @@ pub fn largest_block(bars: [Bar]) -> Block? fails TooWide {
     }
   }
 
+  // One that's as large begins further right, or begins at the same edge and is no taller.
+  claim if succeeds {
+    every stretch: Stretch {
+      every height: Length {
+        if fits(bars, stretch, height) { wins_any_tie(bars, result, stretch, height) }
+      }
+    }
+  }
+
   edges = edges_of(bars)
 
   // A largest block is as high as its lowest bar, and spreads until it meets a lower one.
   standings = scan(bars, is_lower, :ties_ignored)
   var largest: Block? = none
+  spec var made_from = 0
   for at, bar in bars {
     invariant if largest is some(found) { found.area() > 0 and stands_under(bars, found) }
 
@@ -50,10 +65,25 @@ pub fn largest_block(bars: [Bar]) -> Block? fails TooWide {
       width_of(bars, standings.reigns[tried]) * bars[tried].height <= area_of(largest)
     }
 
+    // Nor did one make a block that should have won a tie.
+    invariant every tried in 0..at {
+      wins_any_tie(bars, largest, standings.reigns[tried], bars[tried].height)
+    }
+
+    invariant if largest is some(found) {
+      0 <= made_from < at
+        and found.bars == standings.reigns[made_from]
+        and found.height == bars[made_from].height
+    }
+
     reign = standings.reign(at)
     left = edges[reign.start]
     block = Block { bars: reign, left, width: edges[reign.end] - left, height: bar.height }
-    if replaces(block, largest) { largest = block }
+    proof if largest is not none { taller_comes_first(bars, standings.reigns, made_from, at) }
+    if replaces(block, largest) {
+      largest = block
+      spec made_from = at
+    }
   }
 
   prove every stretch: Stretch {
@@ -64,9 +94,18 @@ pub fn largest_block(bars: [Bar]) -> Block? fails TooWide {
     reigns_are_enough(bars, standings.reigns, area_of(largest), stretch, height)
   }
 
+  prove every stretch: Stretch {
+    every height: Length {
+      if fits(bars, stretch, height) { wins_any_tie(bars, largest, stretch, height) }
+    }
+  } by {
+    reigns_settle_ties(bars, standings.reigns, largest, stretch, height)
+  }
+
   largest
 }
 
+// Heights needn't be compared, since of two blocks at the same edge the taller is tried first.
 fn replaces(block: Block, largest: Block?) -> Bool {
   rival = largest else return block.area() > 0
   block.area() > rival.area() or (block.area() == rival.area() and block.left < rival.left)
@@ -115,4 +154,13 @@ pub spec fn stands_under(bars: [Bar], block: Block) -> Bool {
 
 pub spec fn area_of(block: Block?) -> Int {
   if block is some(found) { found.width * found.height } else { 0 }
+}
+
+// If the rectangle is as large as the block, it's further right, or at the same edge and no taller.
+pub spec fn wins_any_tie(bars: [Bar], block: Block?, stretch: Stretch, height: Int) -> Bool {
+  found = block else return true
+  left = edge(bars, stretch.start)
+  width_of(bars, stretch) * height != found.width * found.height
+    or found.left < left
+    or (found.left == left and found.height >= height)
 }

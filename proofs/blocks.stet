@@ -29,6 +29,51 @@ proof fn reigns_are_enough(
   edges_rise(bars, stretch.end, reign.end)
 }
 
+// A rectangle that's as large as the largest block fills the block that it lies inside.
+proof fn reigns_settle_ties(
+  bars: [Bar],
+  reigns: [Stretch],
+  largest: Block?,
+  stretch: Stretch,
+  height: Int,
+) {
+  require reigns.size == bars.size
+  require reach_back(bars, is_lower, :ties_ignored, reigns)
+  require reach_forward(bars, is_lower, :ties_ignored, reigns)
+  require largest is none or area_of(largest) > 0
+  require every at in 0..bars.size {
+    width_of(bars, reigns[at]) * bars[at].height <= area_of(largest)
+      and wins_any_tie(bars, largest, reigns[at], bars[at].height)
+  }
+
+  require height >= 0, fits(bars, stretch, height)
+
+  claim wins_any_tie(bars, largest, stretch, height)
+
+  lowest = lowest_bar(bars, stretch.start, stretch.end)
+  reign = reigns[lowest]
+  prove reign.start <= stretch.start and stretch.end <= reign.end
+  edges_rise(bars, reign.start, stretch.start)
+  edges_rise(bars, stretch.start, stretch.end)
+  edges_rise(bars, stretch.end, reign.end)
+}
+
+// If two bars' blocks begin at the same edge, the later one's passes under the earlier bar.
+proof fn taller_comes_first(bars: [Bar], reigns: [Stretch], earlier: Int, later: Int) {
+  require reigns.size == bars.size, 0 <= earlier < later < bars.size
+  require reach_back(bars, is_lower, :ties_ignored, reigns)
+  require reach_forward(bars, is_lower, :ties_ignored, reigns)
+
+  claim if width_of(bars, reigns[earlier]) > 0
+      and edge(bars, reigns[earlier].start) == edge(bars, reigns[later].start) {
+    bars[later].height <= bars[earlier].height
+  }
+
+  edges_rise(bars, reigns[earlier].start, reigns[earlier].end)
+  edges_rise(bars, reigns[earlier].start, earlier)
+  if earlier < reigns[later].start { edges_rise(bars, earlier + 1, reigns[later].start) }
+}
+
 spec fn lowest_bar(bars: [Bar], start: Int, end: Int) -> Int {
   require 0 <= start < end <= bars.size
   decreases end - start
