@@ -2,7 +2,7 @@
 
 pub module
 
-part blocks, proofs/blocks, proofs/scan
+part blocks, proofs/blocks, proofs/credits, proofs/scan
 
 must only panic explicitly
 
@@ -217,6 +217,9 @@ pub fn Standings.territory(self, at: Size) -> Stretch {
 pub fn Standings.stretches_led(self, at: Size) -> i128 {
   require at < @size
 
+  claim result == @count_led(at)
+
+  proof count_is_product(self, at)
   territory = @territories[at]
   i128(at + 1 - territory.start) * (territory.end - at)
 }
@@ -247,6 +250,20 @@ pub fn Standings.leader(self, stretch: Stretch) -> Size {
 // The stretch includes the item, and lies inside its territory.
 pub spec fn Standings.leads(self, at: Size, stretch: Stretch) -> Bool {
   at < @size and @territory(at).start <= stretch.start <= at < stretch.end <= @territory(at).end
+}
+
+// How many stretches the item leads, found by trying every start with every end.
+pub spec fn Standings.count_led(self, at: Int) -> Int {
+  range_list(0, @size).sum(start => @count_led_from(at, start))
+}
+
+pub spec fn Standings.count_led_from(self, at: Int, start: Int) -> Int {
+  range_list(0, @size + 1).sum(end => @credit(at, start, end))
+}
+
+// It's 1 if these are the bounds of a stretch that the item leads, and otherwise 0.
+pub spec fn Standings.credit(self, at: Int, start: Int, end: Int) -> Int {
+  if 0 <= start <= at < end <= @size and @leads(at, Stretch { start, end }) { 1 } else { 0 }
 }
 
 pub spec fn does_beat<T: Exact>(a: T, b: T, is_better: fn(T, T) -> Bool, ties: Ties) -> Bool {
