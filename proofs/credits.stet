@@ -32,7 +32,7 @@ proof fn count_is_product(standings: Standings, at: Size) {
 }
 
 // The sum of terms that have one value in from..to, and are 0 elsewhere.
-proof fn sum_of_band(size: Int, term: fn(Int) -> Int, from: Int, to: Int, value: Int) {
+internal proof fn sum_of_band(size: Int, term: fn(Int) -> Int, from: Int, to: Int, value: Int) {
   require 0 <= from <= to <= size
   require every at in 0..size {
     term(at) == if from <= at < to { value } else { 0 }
