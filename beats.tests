@@ -105,6 +105,27 @@ test "a scan makes at most three comparisons for each item" {
   expect comparisons <= 3 * levels.size
 }
 
+// The proofs take it that a pair always gets the same answer. Here each call's answer is the next
+// bit of a number, which tries every way that a scan of five items can go.
+test "a comparison that changes its mind gets no more calls, and each stretch still has a leader" {
+  ties = each(Ties.all)
+  for answers in 0..(1 << 15) {
+    var comparisons = 0
+    standings = scan([0; 5], (_, _) => {
+      comparisons += 1
+      ((answers >> (comparisons - 1)) & 1) == 1
+    }, ties)
+
+    expect comparisons <= 15
+    var credits = List.filled(5, 0)
+    for start in 0..5 {
+      for end in start + 1..=5 { credits[standings.leader(Stretch { start, end })] += 1 }
+    }
+
+    for at, count in credits { expect standings.stretches_led(at) == count }
+  }
+}
+
 test "equaling a record sets one only if ties are ignored" {
   levels = [2, 3, 3, 4, 1, 5]
   strict = scan(levels, greater, :ties_count)

@@ -6,8 +6,18 @@ part proofs/weighting
 // A generic function is only proved for the comparisons that it's given. This one stands for all of
 // them, valid or not: the items are labels, and `better` lists the pairs in which the first wins.
 pub fn scan_by_any_comparison(items: [Int], better: Set<(Int, Int)>, ties: Ties) -> Standings {
-  beats.scan(items, (a, b) => better.has((a, b)), ties)
+  claim never panics
+  claim terminates
+
+  // scan's own bound counts the calls of its helper. No call of the comparison goes around that.
+  claim look_up.calls.size == beats.compare.calls.size
+  claim if succeeds { look_up.calls.size <= 3 * items.size }
+
+  beats.scan(items, (a, b) => look_up(better, a, b), ties)
 }
+
+// A claim can't count the calls of a closure, so the comparison needs a name.
+fn look_up(better: Set<(Int, Int)>, a: Int, b: Int) -> Bool { better.has((a, b)) }
 
 // A stretch is credited to the earliest of its best items.
 pub fn leader_by_any_comparison(
