@@ -1,6 +1,6 @@
 // Runs millions of items through a built program. These shapes fill the stack, and would take hours
 // if any call searched outward from each item.
-import beats { Bar, Stretch }
+import beats { Bar, Stretch, Ties }
 
 const size = 2_000_000
 
@@ -12,12 +12,17 @@ fn main() {
   flat = List.filled(size, 7)
   rising = List.filled_by(size, at => at)
   falling = rising.reversed()
-  for (heights, record_count, leader, area) in [
-    (flat, size, 0, 7 * size),
-    (rising, size, size - 1, size * size / 4),
-    (falling, 1, 0, size * size / 4),
+  valley = List.filled_by(size, at => (at - size / 2).abs())
+  for (heights, ties, record_count, leader, area) in [
+    (flat, Ties.ties_ignored, size, 0, 7 * size),
+    (flat, Ties.ties_count, 1, 0, 7 * size),
+    (rising, Ties.ties_ignored, size, size - 1, size * size / 4),
+    (rising, Ties.ties_count, size, size - 1, size * size / 4),
+    (falling, Ties.ties_ignored, 1, 0, size * size / 4),
+    (falling, Ties.ties_count, 1, 0, size * size / 4),
+    (valley, Ties.ties_count, 1, 0, size * size / 16 + size / 4),
   ] {
-    standings = beats.scan(heights, beats.greater, :ties_ignored)
+    standings = beats.scan(heights, beats.greater, ties)
     confirm(standings.records().size == record_count, "records")
     confirm(standings.record_streaks() == [Stretch { start: 0, end: record_count }], "streaks")
     confirm(standings.leader(Stretch { start: 0, end: size }) == leader, "leader")
