@@ -27,6 +27,7 @@ TooWide is Shown {
 // The block with the largest area under bars that stand side by side, or none if they have no area.
 // If several are equally large, it's the one that begins furthest left, and then the tallest.
 pub fn largest_block(bars: [Bar]) -> Block? fails TooWide {
+  claim never panics
   claim terminates
   claim fails == (edge(bars, bars.size) > Int.max_value())
 
