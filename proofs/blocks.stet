@@ -52,7 +52,6 @@ proof fn reigns_settle_ties(
 
   lowest = lowest_bar(bars, stretch.start, stretch.end)
   reign = reigns[lowest]
-  prove reign.start <= stretch.start and stretch.end <= reign.end
   edges_rise(bars, reign.start, stretch.start)
   edges_rise(bars, stretch.start, stretch.end)
   edges_rise(bars, stretch.end, reign.end)
@@ -68,10 +67,6 @@ proof fn taller_comes_first(bars: [Bar], reigns: [Stretch], earlier: Int, later:
       and edge(bars, reigns[earlier].start) == edge(bars, reigns[later].start) {
     bars[later].height <= bars[earlier].height
   }
-
-  edges_rise(bars, reigns[earlier].start, reigns[earlier].end)
-  edges_rise(bars, reigns[earlier].start, earlier)
-  if earlier < reigns[later].start { edges_rise(bars, earlier + 1, reigns[later].start) }
 }
 
 spec fn lowest_bar(bars: [Bar], start: Int, end: Int) -> Int {
