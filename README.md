@@ -45,7 +45,7 @@ Items are named by their positions. A `Stretch` includes its `start` and not its
 ## The largest block
 `largest_block(bars)` returns a `Block` with its `left` edge, `width`, `height`, `area()` and the stretch of `bars` that it spans, or none if the profile has no area. Of equally large blocks it picks the leftmost, and then the tallest.
 
-Heights and widths are whole numbers from 0 up, so measure fractions in a smaller unit. A width is 1 unless you give it, and a bar of width 0 blocks nothing. The call fails with `TooWide` if the widths add up to more than an Int holds.
+Heights and widths are whole numbers from 0 up, so measure fractions in a smaller unit. A width is 1 unless you give it, and a bar of width 0 blocks nothing. A negative length panics. The call fails with `TooWide` if the widths add up to more than an Int holds.
 
 ## What's proved
 For any valid order, and both rules for ties:
@@ -55,13 +55,16 @@ For any valid order, and both rules for ties:
 
 Even if the comparison isn't a valid order:
 - Every stretch is credited to exactly one of its items.
-- A scan of n items ends, and makes at most 3n comparisons. The proof counts the calls of the one helper that compares, and a test counts the calls of the comparison itself.
+- `stretches_led` is exactly the number of stretches that an item leads, and those numbers add up to n(n + 1)/2. Weighting any values by them gives the same total as adding up the value of every stretch's leader.
+- A scan of n items ends, doesn't panic unless your comparison does, and calls your comparison at most 3n times.
+- `records` and `record_streaks` take at most one step for each item, `leader` at most one for each item of its stretch, and the other methods at most one in all. A step is roughly one pass of a loop, in Stet's model of cost.
 
 Those proofs are checked for Int items under an arbitrary table of which beats which, standing in for any comparison that always gives a pair the same answer.
 
 For any bars:
-- The block is where it says it is, it fits, and no rectangle under any run of bars is larger. There's none only if no such rectangle has any area, and `TooWide` is raised exactly when the total width doesn't fit.
+- The block is where it says it is, it fits, and no rectangle under any run of bars is larger. One that's equally large begins further right, or begins at the same edge and is no taller.
+- There's no block only if no such rectangle has any area, and `TooWide` is raised exactly when the total width doesn't fit. The call always ends, and never panics.
 
-**Only tested:** the count that `stretches_led` gives, the choice among equally large blocks, and that the running time stays small on two million items.
+**Only tested:** that `scan` and `largest_block` finish on two million items, as a check on their running time, since only a scan's comparisons are counted by a proof. A comparison that changes its answers is tried in every way on five items, and still gets at most 3n calls and a leader for each stretch. One case tests that a block's `bars` include those of width 0 at its ends.
 
-**Checked at run time:** that positions are in range, that lengths aren't negative, and that `greater` and `lesser` get no NaN. Nothing checks that your own comparison is a valid order.
+**Checked at run time:** that positions and stretches are in range, that a stretch given to `leader` isn't empty, that lengths aren't negative, and that `greater` and `lesser` get no NaN. Tests try each of those on both sides of its limit. Nothing checks that your own comparison is a valid order.
