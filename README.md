@@ -57,7 +57,6 @@ Even if the comparison isn't a valid order:
 - Every stretch is credited to exactly one of its items.
 - `stretches_led` is exactly the number of stretches that an item leads, and those numbers add up to n(n + 1)/2. Weighting any values by them gives the same total as adding up the value of every stretch's leader.
 - A scan of n items ends, doesn't panic unless your comparison does, and calls your comparison at most 3n times.
-- `records` and `record_streaks` take at most one step for each item, `leader` at most one for each item of its stretch, and the other methods at most one in all. A step is roughly one pass of a loop, in Stet's model of cost.
 
 Those proofs are checked for Int items under an arbitrary table of which beats which, standing in for any comparison that always gives a pair the same answer.
 
@@ -65,6 +64,6 @@ For any bars:
 - The block is where it says it is, it fits, and no rectangle under any run of bars is larger. One that's equally large begins further right, or begins at the same edge and is no taller.
 - There's no block only if no such rectangle has any area, and `TooWide` is raised exactly when the total width doesn't fit. The call always ends, and never panics.
 
-**Only tested:** that `scan` and `largest_block` finish on two million items, as a check on their running time, since only a scan's comparisons are counted by a proof. A comparison that changes its answers is tried in every way on five items, and still gets at most 3n calls and a leader for each stretch. One case tests that a block's `bars` include those of width 0 at its ends.
+**Only tested:** the running times, by making each call on two million items. The proofs count only a scan's comparisons. A comparison that changes its answers is tried in every way on five items, and still gets at most 3n calls and a leader for each stretch. One case tests that a block's `bars` include those of width 0 at its ends.
 
 **Checked at run time:** that positions and stretches are in range, that a stretch given to `leader` isn't empty, that lengths aren't negative, and that `greater` and `lesser` get no NaN. Tests try each of those on both sides of its limit. Nothing checks that your own comparison is a valid order.

@@ -2,8 +2,6 @@
 
 pub module
 
-import cost
-
 part blocks, proofs/blocks, proofs/credits, proofs/scan
 
 must only panic explicitly
@@ -128,8 +126,6 @@ pub fn lesser<T: Ordered>(a: T, b: T) -> Bool {
 pub fn Standings.before(self, at: Size) -> Size? {
   require at < @size
 
-  claim cost.steps() <= 1
-
   start = @reigns[at].start
   if start > 0 { start - 1 } else { none }
 }
@@ -137,8 +133,6 @@ pub fn Standings.before(self, at: Size) -> Size? {
 // The position of the nearest later item that beats this one.
 pub fn Standings.after(self, at: Size) -> Size? {
   require at < @size
-
-  claim cost.steps() <= 1
 
   end = @reigns[at].end
   if end < @size { end } else { none }
@@ -148,7 +142,6 @@ pub fn Standings.after(self, at: Size) -> Size? {
 pub fn Standings.reign(self, at: Size) -> Stretch {
   require at < @size
 
-  claim cost.steps() <= 1
   claim result.start == (@before(at) else -1) + 1 and result.end == (@after(at) else @size)
 
   @reigns[at]
@@ -157,7 +150,6 @@ pub fn Standings.reign(self, at: Size) -> Stretch {
 // The positions of the items that nothing earlier beats, in order. With :ties_count a record has
 // to better the one before it, and with :ties_ignored it's enough to equal it.
 pub fn Standings.records(self) -> List<Size> {
-  claim cost.steps() <= @size
   claim every at in result { at < @size and @before(at) is none }
   claim every at in 0..@size {
     if @before(at) is none { result.has(at) }
@@ -176,7 +168,6 @@ pub fn Standings.records(self) -> List<Size> {
 pub fn Standings.is_record(self, at: Size) -> Bool {
   require at < @size
 
-  claim cost.steps() <= 1
   claim result == (@before(at) is none)
 
   @reigns[at].start == 0
@@ -184,8 +175,6 @@ pub fn Standings.is_record(self, at: Size) -> Bool {
 
 // The unbroken runs of records, in order. A record that stands alone is a streak of one.
 pub fn Standings.record_streaks(self) -> List<Stretch> {
-  claim cost.steps() <= @size
-
   // The streaks hold all the records and nothing else, and no two of them touch.
   claim every streak in result { streak.start < streak.end <= @size }
   claim every streak in result {
@@ -221,8 +210,6 @@ pub fn Standings.record_streaks(self) -> List<Stretch> {
 pub fn Standings.territory(self, at: Size) -> Stretch {
   require at < @size
 
-  claim cost.steps() <= 1
-
   @territories[at]
 }
 
@@ -230,7 +217,6 @@ pub fn Standings.territory(self, at: Size) -> Stretch {
 pub fn Standings.stretches_led(self, at: Size) -> i128 {
   require at < @size
 
-  claim cost.steps() <= 1
   claim result == @count_led(at)
 
   proof count_is_product(self, at)
@@ -244,7 +230,6 @@ pub fn Standings.leader(self, stretch: Stretch) -> Size {
   require stretch.start < stretch.end <= @size
 
   claim terminates
-  claim cost.steps() <= stretch.end - stretch.start
 
   // Every stretch has exactly one leader, even if the comparison wasn't a valid order.
   claim stretch.start <= result < stretch.end

@@ -31,6 +31,16 @@ fn main() {
     for at in 0..size { credited += standings.stretches_led(at) }
     confirm(credited == size * (size + 1) / 2, "stretches credited")
 
+    // Asking about every item would take hours too, unless each answer takes constant time.
+    for at in 0..size {
+      start = (standings.before(at) else -1) + 1
+      end = standings.after(at) else size
+      confirm(standings.reign(at) == Stretch { start, end }, "reign")
+      confirm(standings.is_record(at) == (at < record_count), "record")
+      confirm(standings.territory(at).start <= at < standings.territory(at).end, "territory")
+      confirm(standings.leader(Stretch { start: at, end: at + 1 }) == at, "leader of one item")
+    }
+
     confirm(beats.largest_block(heights.map(height => Bar { height }))?.area() == area, "block")
   }
 }
