@@ -15,6 +15,3 @@
 6. The comparisons grow only in proportion to the list's length.
 7. Of equally large blocks, I'm given the leftmost, and then the tallest.
 8. A position outside the list, an empty stretch or a negative length is refused, and gets no answer.
-
-## Other rules
-- The `bars` that a block spans include any bars of width 0 at either of its ends.

@@ -62,8 +62,9 @@ Those proofs are checked for Int items under an arbitrary table of which beats w
 
 For any bars:
 - The block is where it says it is, it fits, and no rectangle under any run of bars is larger. One that's equally large begins further right, or begins at the same edge and is no taller.
-- There's no block only if no such rectangle has any area, and `TooWide` is raised exactly when the total width doesn't fit. The call always ends, and never panics.
+- Its `bars` include any of width 0 at either of its ends.
+- There's no block only if no rectangle under the bars has any area, and `TooWide` is raised exactly when the total width doesn't fit. The call always ends, and never panics.
 
-**Only tested:** the running times, by making each call on two million items. The proofs count only a scan's comparisons. A comparison that changes its answers is tried in every way on five items, and still gets at most 3n calls and a leader for each stretch. One case tests that a block's `bars` include those of width 0 at its ends.
+**Only tested:** the running times, by making each call on two million items. The proofs count only a scan's comparisons. A comparison that changes its answers is tried in every way on five items, and still gets at most 3n calls and a leader for each stretch.
 
 **Checked at run time:** that positions and stretches are in range, that a stretch given to `leader` isn't empty, that lengths aren't negative, and that `greater` and `lesser` get no NaN. Tests try each of those on both sides of its limit. Nothing checks that your own comparison is a valid order.

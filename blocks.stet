@@ -34,6 +34,9 @@ pub fn largest_block(bars: [Bar]) -> Block? fails TooWide {
   // The block is where it says it is, and fits under its bars.
   claim if succeeds and result is some(block) { block.area() > 0 and stands_under(bars, block) }
 
+  // Its bars include any with no width at either of its ends.
+  claim if succeeds and result is some(block) { is_hemmed_in(bars, block) }
+
   // No rectangle that fits under a run of bars is larger.
   claim if succeeds {
     every stretch: Stretch {
@@ -151,6 +154,15 @@ pub spec fn stands_under(bars: [Bar], block: Block) -> Bool {
   fits(bars, block.bars, block.height)
     and block.left == edge(bars, block.bars.start)
     and block.width == width_of(bars, block.bars)
+}
+
+// On each side, the block meets the end of the profile or a bar that it doesn't fit under.
+pub spec fn is_hemmed_in(bars: [Bar], block: Block) -> Bool {
+  every at, bar in bars {
+    if at + 1 == block.bars.start or at == block.bars.end {
+      bar.width > 0 and bar.height < block.height
+    }
+  }
 }
 
 pub spec fn area_of(block: Block?) -> Int {
