@@ -1,6 +1,7 @@
 // Runs millions of items through a built program. These shapes fill the stack, and would take hours
 // if any call searched outward from each item.
 import beats { Bar, Stretch, Ties }
+import tasks
 
 const size = 2_000_000
 
@@ -8,7 +9,12 @@ fn confirm(holds: Bool, what: Str) {
   if not holds { panic("wrong at full size: {what}") }
 }
 
+// The work takes about a second. Without a limit, a slow call would only stall the script.
 fn main() {
+  tasks.isolated(limits: tasks.Limits { cpu: :total(60s) }, () => try_every_shape())
+}
+
+fn try_every_shape() {
   flat = List.filled(size, 7)
   rising = List.filled_by(size, at => at)
   falling = rising.reversed()
