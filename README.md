@@ -25,7 +25,9 @@ demo/main.stet is a whole program that prints a weather report. Build it with `s
 
 ## Neighbors
 `scan(items, is_better, ties)` takes items of any type, and returns `Standings`.
-- `is_better(a, b)` says whether a is strictly better than b. Pass `beats.greater`, `beats.lesser` or your own, such as `(a, b) => beats.greater(a.high, b.high)`. It has to be an order that a sort would accept (a strict weak order), or the answers may be wrong. `>=` isn't one, and nor is `>` where there's a NaN, so `greater` and `lesser` panic on a NaN. A list of one item needs no comparison, so a lone NaN gets through.
+- `is_better(a, b)` says whether a is strictly better than b. Pass `beats.greater`, `beats.lesser` or your own, such as `(a, b) => beats.greater(a.high, b.high)`. It has to be an order that a sort would accept (a strict weak order), or the answers may be wrong.
+  - `>=` and `<=` aren't such orders, and are refused: a scan panics if the first item is better than itself, even in a list of one. To make ties count, pass `:ties_count`. An empty list calls no comparison, and is never refused.
+  - **No other invalid order is looked for.** One such is a plain `>` where there's a NaN, so `greater` and `lesser` panic on a NaN, even a lone one.
 - `ties` is `:ties_count` if an equal item beats another, and `:ties_ignored` if it doesn't.
 
 Items are named by their positions. A `Stretch` includes its `start` and not its `end`. A position outside the list, or an empty stretch, is a caller's mistake and panics.
@@ -58,7 +60,8 @@ For any valid order, and both rules for ties:
 Even if the comparison isn't a valid order:
 - Every stretch is credited to exactly one of its items.
 - `stretches_led` is exactly the number of stretches that an item leads, and those numbers add up to n(n + 1)/2. Weighting any values by them gives the same total as adding up the value of every stretch's leader.
-- A scan of n items ends, doesn't panic unless your comparison does, and calls your comparison at most 3n times.
+- A scan of n items ends, and calls your comparison at most 3n times.
+- A scan is refused exactly when its first item is better than itself, so a valid order never is. It panics only for that, or if your comparison does.
 
 Those proofs are checked for Int items under an arbitrary table of which beats which, standing in for any comparison that always gives a pair the same answer.
 
@@ -69,4 +72,4 @@ For any bars:
 
 **Only tested:** the running times, by making each call on two million Ints or bars, under a time limit. The proofs count only a scan's comparisons. A comparison that changes its answers is tried in every way on five items, and still gets at most 3n calls and a leader for each stretch.
 
-**Checked at run time:** that positions and stretches are in range, that a stretch given to `leader` isn't empty, that lengths aren't negative, and that `greater` and `lesser` get no NaN. Tests try each of those on both sides of its limit. Nothing checks that your own comparison is a valid order.
+**Checked at run time:** that positions and stretches are in range, that a stretch given to `leader` isn't empty, that lengths aren't negative, that a scan's first item isn't better than itself, and that `greater` and `lesser` get no NaN. Tests try each of those on both sides of its limit. Nothing else checks that your own comparison is a valid order.

@@ -25,7 +25,8 @@ pub type Standings {
 
 // Finds every item's neighbors in one pass. is_better(a, b) says whether a is strictly better than
 // b, and two items tie if neither is better. It has to be an order that a sort would accept, so
-// compare with > or <, and leave it to `ties` to say what happens to equal items.
+// compare with > or <, and leave it to `ties` to say what happens to equal items. It panics if the
+// first item is better than itself, as it is under >= or <=, and looks for no other invalid order.
 pub fn scan<T>(items: [T], is_better: fn(T, T) -> Bool, ties: Ties) -> Standings {
   spec is_order = is_strict_weak_order(items, is_better)
 
@@ -48,6 +49,8 @@ pub fn scan<T>(items: [T], is_better: fn(T, T) -> Bool, ties: Ties) -> Standings
     every at in 0..items.size { is_first_best(items, is_better, at, result.territory(at)) }
   }
 
+  if items.first() is some(first) and compare(first, first, is_better) { refuse_comparison() }
+
   var reigns = List<Stretch>(), territories = List<Stretch>()
   reigns.reserve(items.size)
   territories.reserve(items.size)
@@ -55,7 +58,7 @@ pub fn scan<T>(items: [T], is_better: fn(T, T) -> Bool, ties: Ties) -> Standings
   // The items that nothing later has bettered yet. None is better than the one below it.
   var stack = List<Size>()
   for at in 0..items.size {
-    invariant compare.calls.size + stack.size <= 3 * at
+    invariant compare.calls.size + stack.size <= max(1, 3 * at)
     invariant reigns.size == at and territories.size == at and past_top(stack) == at
     invariant surround_their_items(reigns, items.size)
     invariant matches_stack(territories, stack, items.size)
@@ -68,7 +71,7 @@ pub fn scan<T>(items: [T], is_better: fn(T, T) -> Bool, ties: Ties) -> Standings
     invariant if is_order { reach_forward(items, is_better, :ties_ignored, territories) }
 
     while stack.last() is some(top) and compare(items[at], items[top], is_better) {
-      invariant compare.calls.size + stack.size <= 3 * at
+      invariant compare.calls.size + stack.size <= max(1, 3 * at)
       invariant reigns.size == at and territories.size == at
       invariant surround_their_items(reigns, items.size)
       invariant matches_stack(territories, stack, items.size)
@@ -106,6 +109,11 @@ pub fn scan<T>(items: [T], is_better: fn(T, T) -> Bool, ties: Ties) -> Standings
 
 // scan makes every comparison through here, so that its claim can count them.
 fn compare<T>(a: T, b: T, is_better: fn(T, T) -> Bool) -> Bool { is_better(a, b) }
+
+// This is scan's only panic of its own. It has a name so that a claim can allow just this one.
+fn refuse_comparison() -> never {
+  panic("the comparison has to be strict, like > and not >=. Pass :ties_count to make ties count")
+}
 
 // A comparison for scan, under which the greater item wins. It panics on a NaN, which has no place
 // in any order, and would silently spoil the answers for the items around it.

@@ -106,10 +106,11 @@ test "a scan makes at most three comparisons for each item" {
 }
 
 // The proofs take it that a pair always gets the same answer. Here each call's answer is the next
-// bit of a number, which tries every way that a scan of five items can go.
+// bit of a number, which tries every way that a scan of five items can go. The numbers are even,
+// since a scan is refused if its first answer is yes.
 test "a comparison that changes its mind gets no more calls, and each stretch still has a leader" {
   ties = each(Ties.all)
-  for answers in 0..(1 << 15) {
+  for answers in 0..(1 << 15) by 2 {
     var comparisons = 0
     standings = scan([0; 5], (_, _) => {
       comparisons += 1
@@ -135,6 +136,11 @@ test "equaling a record sets one only if ties are ignored" {
   lenient = scan(levels, greater, :ties_ignored)
   expect lenient.records() == [0, 1, 2, 3, 5]
   expect lenient.record_streaks().map(run => (run.start, run.end)) == [(0, 4), (5, 6)]
+}
+
+test "equal items hold one record if ties count, and otherwise one each" {
+  expect scan([5, 5, 5], (a, b) => a > b, :ties_count).records() == [0]
+  expect scan([5, 5, 5], (a, b) => a > b, :ties_ignored).records() == [0, 1, 2]
 }
 
 test "records match a running best, and streaks group them" (levels: List<Level>, ties: Ties) {

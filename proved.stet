@@ -6,8 +6,11 @@ part proofs/weighting
 // A generic function is only proved for the comparisons that it's given. This one stands for all of
 // them, valid or not: the items are labels, and `better` lists the pairs in which the first wins.
 pub fn scan_by_any_comparison(items: [Int], better: Set<(Int, Int)>, ties: Ties) -> Standings {
-  claim never panics
+  claim never panics except [beats.refuse_comparison]
   claim terminates
+
+  // It gives no answer if the first item is better than itself.
+  claim items.size == 0 or not better.has((items[0], items[0]))
 
   // scan's own bound counts the calls of its helper. No call of the comparison goes around that.
   claim look_up.calls.size == beats.compare.calls.size
@@ -18,6 +21,24 @@ pub fn scan_by_any_comparison(items: [Int], better: Set<(Int, Int)>, ties: Ties)
 
 // A claim can't count the calls of a closure, so the comparison needs a name.
 fn look_up(better: Set<(Int, Int)>, a: Int, b: Int) -> Bool { better.has((a, b)) }
+
+// A scan is only refused if its first item is better than itself, so a valid order never is.
+pub fn scan_without_refusal(items: [Int], better: Set<(Int, Int)>, ties: Ties) -> Standings {
+  proved require items.size == 0
+    or not better.has((items[0], items[0]))
+    or is_strict_weak_order(items, (a, b) => better.has((a, b)))
+
+  claim never panics
+
+  scan_by_any_comparison(items, better, ties)
+}
+
+// Someone who writes >= is never given standings, unless there are no items to be wrong about.
+pub fn scan_by_at_least(items: [Int], ties: Ties) -> Standings {
+  claim items.size == 0
+
+  beats.scan(items, (a, b) => a >= b, ties)
+}
 
 // A stretch is credited to the earliest of its best items.
 pub fn leader_by_any_comparison(

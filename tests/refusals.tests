@@ -1,6 +1,7 @@
 // A caller's mistake has to panic, and never get an answer that looks right. Each test also tries
 // the values just inside the limit, so that refusing too much fails it too.
-import beats { Bar, Stretch }
+import beats { Bar, Stretch, Ties }
+import runtime
 import sim
 import tasks
 
@@ -67,4 +68,50 @@ test "a NaN is refused inside a tuple too, even where it wouldn't decide the ord
   reading = each(0.0 / 0.0, 1.0)
   expect does_panic(() => { _ = beats.greater((2, reading), (1, 0.0)) }) == reading.is_nan()
   expect does_panic(() => { _ = beats.lesser((1, 0.0), (2, reading)) }) == reading.is_nan()
+}
+
+test "a scan refuses >= and <=, even for one item, and accepts > and <" {
+  levels: List<Int> = each([5, 5, 5], [1, 2, 3], [7])
+  ties = each(Ties.all)
+  expect does_panic(() => { _ = beats.scan(levels, (a, b) => a >= b, ties) })
+  expect does_panic(() => { _ = beats.scan(levels, (a, b) => a <= b, ties) })
+  expect not does_panic(() => { _ = beats.scan(levels, (a, b) => a > b, ties) })
+  expect not does_panic(() => { _ = beats.scan(levels, (a, b) => a < b, ties) })
+}
+
+test "the refusal says what to write instead" {
+  expect does_panic(() => { _ = beats.scan([5, 5, 5], (a, b) => a >= b, :ties_count) })
+  stop = runtime.last_stop() else panic("the scan wasn't stopped")
+  expect stop.message.contains("has to be strict")
+  expect stop.message.contains(":ties_count to make ties count")
+}
+
+test "only the first item is compared with itself" {
+  odd_one = each(0..3)
+  ties = each(Ties.all)
+  was_refused = does_panic(() => {
+    _ = beats.scan([0, 1, 2], (a, b) => a > b or (a == odd_one and b == odd_one), ties)
+  })
+
+  expect was_refused == (odd_one == 0)
+}
+
+test "an empty list calls no comparison, and isn't refused" {
+  var comparisons = 0
+  standings = beats.scan(List<Int>(), (a, b) => {
+    comparisons += 1
+    a >= b
+  }, each(Ties.all))
+
+  expect standings.size == 0
+  expect standings.records().is_empty()
+  expect comparisons == 0
+}
+
+test "a lone NaN is refused, and any other lone float is a record" {
+  ties = each(Ties.all)
+  expect does_panic(() => { _ = beats.scan([0.0 / 0.0], beats.greater, ties) })
+  expect does_panic(() => { _ = beats.scan([0.0 / 0.0], beats.lesser, ties) })
+  expect beats.scan([1.5], beats.greater, ties).records() == [0]
+  expect beats.scan([1.5], beats.lesser, ties).records() == [0]
 }
