@@ -51,6 +51,30 @@ pub fn scan<T>(items: [T], is_better: fn(T, T) -> Bool, ties: Ties) -> Standings
 
   if items.first() is some(first) and compare(first, first, is_better) { refuse_comparison() }
 
+  Extents { reigns, territories } = find_extents(items, is_better, ties)
+  Standings { size: items.size, reigns, territories }
+}
+
+data Extents { reigns: List<Stretch>, territories: List<Stretch> }
+
+// The pass over the items, which is all of a scan that largest_block needs.
+fn find_extents<T>(items: [T], is_better: fn(T, T) -> Bool, ties: Ties) -> Extents {
+  spec is_order = is_strict_weak_order(items, is_better)
+
+  // The first item needs no comparison here, which leaves room for scan's own.
+  claim compare.calls.size <= max(0, 3 * items.size - 1)
+
+  claim result.reigns.size == items.size and result.territories.size == items.size
+  claim surround_their_items(result.reigns, items.size)
+  claim surround_their_items(result.territories, items.size)
+  claim never_overlap(result.territories) and leave_no_gap(result.territories)
+  claim if is_order {
+    reach_back(items, is_better, ties, result.reigns)
+      and reach_forward(items, is_better, ties, result.reigns)
+      and reach_back(items, is_better, :ties_count, result.territories)
+      and reach_forward(items, is_better, :ties_ignored, result.territories)
+  }
+
   var reigns = List<Stretch>(), territories = List<Stretch>()
   reigns.reserve(items.size)
   territories.reserve(items.size)
@@ -58,7 +82,7 @@ pub fn scan<T>(items: [T], is_better: fn(T, T) -> Bool, ties: Ties) -> Standings
   // The items that nothing later has bettered yet. None is better than the one below it.
   var stack = List<Size>()
   for at in 0..items.size {
-    invariant compare.calls.size + stack.size <= max(1, 3 * at)
+    invariant compare.calls.size + stack.size <= 3 * at
     invariant reigns.size == at and territories.size == at and past_top(stack) == at
     invariant surround_their_items(reigns, items.size)
     invariant matches_stack(territories, stack, items.size)
@@ -71,7 +95,7 @@ pub fn scan<T>(items: [T], is_better: fn(T, T) -> Bool, ties: Ties) -> Standings
     invariant if is_order { reach_forward(items, is_better, :ties_ignored, territories) }
 
     while stack.last() is some(top) and compare(items[at], items[top], is_better) {
-      invariant compare.calls.size + stack.size <= max(1, 3 * at)
+      invariant compare.calls.size + stack.size <= 3 * at
       invariant reigns.size == at and territories.size == at
       invariant surround_their_items(reigns, items.size)
       invariant matches_stack(territories, stack, items.size)
@@ -104,7 +128,7 @@ pub fn scan<T>(items: [T], is_better: fn(T, T) -> Bool, ties: Ties) -> Standings
     stack.push(at)
   }
 
-  Standings { size: items.size, reigns, territories }
+  Extents { reigns, territories }
 }
 
 // scan makes every comparison through here, so that its claim can count them.

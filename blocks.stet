@@ -58,7 +58,7 @@ pub fn largest_block(bars: [Bar]) -> Block? fails TooWide {
   edges = edges_of(bars)
 
   // A largest block is as high as its lowest bar, and spreads until it meets a lower one.
-  standings = scan(bars, is_lower, :ties_ignored)
+  reigns = find_extents(bars, is_lower, :ties_ignored).reigns
   var largest: Block? = none
   spec var made_from = 0
   for at, bar in bars {
@@ -66,24 +66,24 @@ pub fn largest_block(bars: [Bar]) -> Block? fails TooWide {
 
     // No bar that has been tried made a larger block.
     invariant every tried in 0..at {
-      width_of(bars, standings.reigns[tried]) * bars[tried].height <= area_of(largest)
+      width_of(bars, reigns[tried]) * bars[tried].height <= area_of(largest)
     }
 
     // Nor did one make a block that should have won a tie.
     invariant every tried in 0..at {
-      wins_any_tie(bars, largest, standings.reigns[tried], bars[tried].height)
+      wins_any_tie(bars, largest, reigns[tried], bars[tried].height)
     }
 
     invariant if largest is some(found) {
       0 <= made_from < at
-        and found.bars == standings.reigns[made_from]
+        and found.bars == reigns[made_from]
         and found.height == bars[made_from].height
     }
 
-    reign = standings.reign(at)
+    reign = reigns[at]
     left = edges[reign.start]
     block = Block { bars: reign, left, width: edges[reign.end] - left, height: bar.height }
-    proof if largest is not none { taller_comes_first(bars, standings.reigns, made_from, at) }
+    proof if largest is not none { taller_comes_first(bars, reigns, made_from, at) }
     if replaces(block, largest) {
       largest = block
       spec made_from = at
@@ -95,7 +95,7 @@ pub fn largest_block(bars: [Bar]) -> Block? fails TooWide {
       if fits(bars, stretch, height) { width_of(bars, stretch) * height <= area_of(largest) }
     }
   } by {
-    reigns_are_enough(bars, standings.reigns, area_of(largest), stretch, height)
+    reigns_are_enough(bars, reigns, area_of(largest), stretch, height)
   }
 
   prove every stretch: Stretch {
@@ -103,7 +103,7 @@ pub fn largest_block(bars: [Bar]) -> Block? fails TooWide {
       if fits(bars, stretch, height) { wins_any_tie(bars, largest, stretch, height) }
     }
   } by {
-    reigns_settle_ties(bars, standings.reigns, largest, stretch, height)
+    reigns_settle_ties(bars, reigns, largest, stretch, height)
   }
 
   largest
