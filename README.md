@@ -42,9 +42,9 @@ Items are named by their positions. A `Stretch` includes its `start` and not its
 | `territory(at)` | The longest stretch that it leads. This differs from its reign only where there are ties. |
 | `stretches_led(at)` | How many stretches it leads. Weight each item by this to add up the best of every stretch. |
 
-`scan`, `records` and `record_streaks` take time in proportion to the list, `leader` at most in proportion to its stretch, and the rest constant time. Ten million Ints take about 0.1 to 0.3 s to scan, and the result holds 32 bytes an item. Two things can still take quadratic time:
-- `leader` takes a step each time that the lead changes. Asking for the best so far at each of 100,000 rising items takes about 8 s. For that job, use `records()` with `:ties_count`.
-- `greater` and `lesser` look through every float in both items on each call, in case one is a NaN. If your items are lists of floats, and a few are far longer than the rest, check for NaNs once yourself, and compare with a plain `>` or `<`.
+`scan`, `records` and `record_streaks` take time in proportion to the list, `leader` at most in proportion to the logarithm of the list's length, and the rest constant time. Ten million Ints take about 0.1 to 0.3 s to scan, and the result holds 40 bytes an item. A million leaders take about 0.1 s even on a steady trend, so for a rolling high, ask for the leader of each window.
+
+One thing can still take quadratic time. `greater` and `lesser` look through every float in both items on each call, in case one is a NaN. If your items are lists of floats, and a few are far longer than the rest, check for NaNs once yourself, and compare with a plain `>` or `<`.
 
 ## The largest block
 `largest_block(bars)` returns a `Block` with its `left` edge, `width`, `height`, `area()` and the stretch of `bars` that it spans, or none if the profile has no area. Of equally large blocks it picks the leftmost, and then the tallest.
@@ -70,6 +70,6 @@ For any bars:
 - Its `bars` include any of width 0 at either of its ends.
 - There's no block only if no rectangle under the bars has any area, and `TooWide` is raised exactly when the total width doesn't fit. The call always ends, and never panics.
 
-**Only tested:** the running times, by making each call on two million Ints or bars, under a time limit. The proofs count only a scan's comparisons. A comparison that changes its answers is tried in every way on five items, and still gets at most 3n calls and a leader for each stretch.
+**Only tested:** the running times, by making each call on two million Ints or bars, and about a million calls of `leader` on each of three trends, under time limits. The proofs count only a scan's comparisons. A comparison that changes its answers is tried in every way on five items, and still gets at most 3n calls and a leader for each stretch.
 
 **Checked at run time:** that positions and stretches are in range, that a stretch given to `leader` isn't empty, that lengths aren't negative, that a scan's first item isn't better than itself, and that `greater` and `lesser` get no NaN. Tests try each of those on both sides of its limit. Nothing else checks that your own comparison is a valid order.

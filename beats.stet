@@ -2,7 +2,7 @@
 
 pub module
 
-part blocks, proofs/blocks, proofs/credits, proofs/scan
+part blocks, proofs/blocks, proofs/credits, proofs/scan, proofs/shortcuts
 
 must only panic explicitly
 
@@ -19,9 +19,12 @@ pub type Standings {
   reigns: List<Stretch>,
   // For each item, the longest stretch that it leads.
   territories: List<Stretch>,
-} where reigns.size == size and territories.size == size
+  // For each item, one that holds the lead some time after it, or else the end of the list.
+  shortcuts: List<Size>,
+} where reigns.size == size and territories.size == size and shortcuts.size == size
   claim surround_their_items(@reigns, @size) and surround_their_items(@territories, @size)
   claim never_overlap(@territories) and leave_no_gap(@territories)
+  claim follow_the_lead(@shortcuts, @territories, 0)
 
 // Finds every item's neighbors in one pass. is_better(a, b) says whether a is strictly better than
 // b, and two items tie if neither is better. It has to be an order that a sort would accept, so
@@ -52,7 +55,8 @@ pub fn scan<T>(items: [T], is_better: fn(T, T) -> Bool, ties: Ties) -> Standings
   if items.first() is some(first) and compare(first, first, is_better) { refuse_comparison() }
 
   Extents { reigns, territories } = find_extents(items, is_better, ties)
-  Standings { size: items.size, reigns, territories }
+  shortcuts = find_shortcuts(territories)
+  Standings { size: items.size, reigns, territories, shortcuts }
 }
 
 data Extents { reigns: List<Stretch>, territories: List<Stretch> }
@@ -129,6 +133,32 @@ fn find_extents<T>(items: [T], is_better: fn(T, T) -> Bool, ties: Ties) -> Exten
   }
 
   Extents { reigns, territories }
+}
+
+// The lead passes from each item to its successor, which is the one that ends its territory. An
+// item's shortcut goes to its successor, and then along the next two shortcuts as well, unless the
+// second is at least twice as long as the first. In a rising list their lengths are 1, 3, 7, 15 and
+// so on. These are skew-binary jump pointers, but measured in positions, so no depths are stored.
+fn find_shortcuts(territories: [Stretch]) -> List<Size> {
+  proved require surround_their_items(territories, territories.size) and leave_no_gap(territories)
+
+  claim follow_the_lead(result, territories, 0)
+
+  size = territories.size
+  var shortcuts = List<Size>.filled(size, size)
+  for at in reverse 0..size {
+    invariant follow_the_lead(shortcuts, territories, at)
+
+    successor = territories[at].end
+    shortcuts[at] = successor
+    if shortcuts.get(successor) is some(middle)
+        and shortcuts.get(middle) is some(far)
+        and far - middle < 2 * (middle - successor) {
+      shortcuts[at] = far
+    }
+  }
+
+  shortcuts
 }
 
 // scan makes every comparison through here, so that its claim can count them.
@@ -256,8 +286,8 @@ pub fn Standings.stretches_led(self, at: Size) -> i128 {
   i128(at + 1 - territory.start) * (territory.end - at)
 }
 
-// The position of the item that leads a stretch, which mustn't be empty. It takes a step for each
-// time that the lead changes along the stretch.
+// The position of the item that leads a stretch, which mustn't be empty. Its time is at most in
+// proportion to the logarithm of the list's length, however often the lead changes.
 pub fn Standings.leader(self, stretch: Stretch) -> Size {
   require stretch.start < stretch.end <= @size
 
@@ -271,7 +301,8 @@ pub fn Standings.leader(self, stretch: Stretch) -> Size {
   while @territories[leader].end < stretch.end {
     invariant stretch.start <= leader < stretch.end and @territories[leader].start <= stretch.start
 
-    leader = @territories[leader].end
+    shortcut = @shortcuts[leader]
+    leader = if shortcut < stretch.end { shortcut } else { @territories[leader].end }
   }
 
   leader

@@ -1,3 +1,4 @@
+import random
 import sim
 import tasks
 
@@ -171,6 +172,13 @@ test "a tied stretch goes to the earliest of its best items" {
   expect List.filled_by(4, at => standings.stretches_led(at)) == [1, 6, 2, 1]
 }
 
+test "the lead changes only when a better item comes" {
+  standings = scan([1, 3, 3, 2, 5, 5, 4, 6], greater, each(Ties.all))
+  for (start, end, leader) in [(0, 4, 1), (2, 4, 2), (3, 4, 3), (0, 7, 4), (5, 7, 5), (0, 8, 7)] {
+    expect standings.leader(Stretch { start, end }) == leader
+  }
+}
+
 // The slow model: go through every stretch, and credit the first of its greatest items.
 fn expect_plain_credits(levels: [Int], ties: Ties) {
   standings = scan(levels, greater, ties)
@@ -195,6 +203,17 @@ test "each stretch of every short list is credited once" {
 
 test "each stretch is credited once" (levels: List<Level>, ties: Ties) {
   expect_plain_credits(levels.map(level => Int(level)), ties)
+}
+
+// The lead seldom changes in the lists above, so they have no long shortcuts.
+test "each stretch of a trend with dips and ties is credited once" (seed: u64, ties: Ties) {
+  var rng = random.new(seed), level = 0
+  levels = List.filled_by(100, _ => {
+    level += rng.below(5) - 1
+    level
+  })
+
+  expect_plain_credits(levels, ties)
 }
 
 test "a NaN anywhere in a list stops the scan" {
