@@ -58,7 +58,7 @@ For any valid order, and both rules for ties:
 - A stretch's leader is the earliest of its best items.
 
 Even if the comparison isn't a valid order:
-- Every stretch is credited to exactly one of its items.
+- Every stretch is credited to exactly one of its items. `leader` finds it in at most 6 log₂ n + 12 steps, where n is the list's length, and a step is one move to a later item.
 - `stretches_led` is exactly the number of stretches that an item leads, and those numbers add up to n(n + 1)/2. Weighting any values by them gives the same total as adding up the value of every stretch's leader.
 - A scan of n items ends, and calls your comparison at most 3n times.
 - A scan is refused exactly when its first item is better than itself, so a valid order never is. It panics only for that, or if your comparison does.
@@ -70,6 +70,6 @@ For any bars:
 - Its `bars` include any of width 0 at either of its ends.
 - There's no block only if no rectangle under the bars has any area, and `TooWide` is raised exactly when the total width doesn't fit. The call always ends, and never panics.
 
-**Only tested:** the running times, by making each call on two million Ints or bars, and about a million calls of `leader` on each of three trends, under time limits. The proofs count only a scan's comparisons. A comparison that changes its answers is tried in every way on five items, and still gets at most 3n calls and a leader for each stretch.
+**Only tested:** the running times, by making each call on two million Ints or bars, and about a million calls of `leader` on each of three trends, under time limits. The proofs count only a scan's comparisons and `leader`'s steps. A comparison that changes its answers is tried in every way on five items, and unless it's refused, still gets at most 3n calls and a leader for each stretch.
 
 **Checked at run time:** that positions and stretches are in range, that a stretch given to `leader` isn't empty, that lengths aren't negative, that a scan's first item isn't better than itself, and that `greater` and `lesser` get no NaN. Tests try each of those on both sides of its limit. Nothing else checks that your own comparison is a valid order.

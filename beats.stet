@@ -25,6 +25,7 @@ pub type Standings {
   claim surround_their_items(@reigns, @size) and surround_their_items(@territories, @size)
   claim never_overlap(@territories) and leave_no_gap(@territories)
   claim follow_the_lead(@shortcuts, @territories, 0)
+  claim are_balanced(@shortcuts, @territories, 0)
 
 // Finds every item's neighbors in one pass. is_better(a, b) says whether a is strictly better than
 // b, and two items tie if neither is better. It has to be an order that a sort would accept, so
@@ -143,11 +144,13 @@ fn find_shortcuts(territories: [Stretch]) -> List<Size> {
   proved require surround_their_items(territories, territories.size) and leave_no_gap(territories)
 
   claim follow_the_lead(result, territories, 0)
+  claim are_balanced(result, territories, 0)
 
   size = territories.size
   var shortcuts = List<Size>.filled(size, size)
   for at in reverse 0..size {
     invariant follow_the_lead(shortcuts, territories, at)
+    invariant are_balanced(shortcuts, territories, at)
 
     successor = territories[at].end
     shortcuts[at] = successor
@@ -293,19 +296,31 @@ pub fn Standings.leader(self, stretch: Stretch) -> Size {
 
   claim terminates
 
+  // Its steps grow only with the number of binary digits in the list's length.
+  claim Standings.advance.calls.size <= 6 * @size.bit_width() + 6
+
   // Every stretch has exactly one leader, even if the comparison wasn't a valid order.
   claim stretch.start <= result < stretch.end
   claim every at in 0..@size { @leads(at, stretch) == (at == result) }
 
+  proof steps_are_few(self, stretch.start, stretch.end)
   var leader = stretch.start
   while @territories[leader].end < stretch.end {
     invariant stretch.start <= leader < stretch.end and @territories[leader].start <= stretch.start
+    invariant Standings.advance.calls.size + @steps(leader, stretch.end)
+      == @steps(stretch.start, stretch.end)
 
-    shortcut = @shortcuts[leader]
-    leader = if shortcut < stretch.end { shortcut } else { @territories[leader].end }
+    leader = @advance(leader, stretch.end)
   }
 
   leader
+}
+
+// One step of leader's search: the shortcut if it stays short of the end, or else the successor.
+fn Standings.advance(self, at: Size, end: Size) -> Size {
+  require at < @size
+
+  if @shortcuts[at] < end { @shortcuts[at] } else { @territories[at].end }
 }
 
 // The claims above are written in terms of these definitions.
