@@ -87,15 +87,11 @@ proof fn steps_within_a_shortcut(standings: Standings, at: Size, end: Size) {
   successor = standings.territories[at].end
   if successor < end {
     middle = standings.shortcuts[successor]
-    far = standings.shortcuts[at]
     prove standings.hops(middle) == standings.hops(at)
     if end <= middle {
       steps_within_a_shortcut(standings, successor, end)
-      scale_falls(middle - successor, far - at)
     } else {
-      prove standings.steps(successor, end) == 1 + standings.steps(middle, end)
       steps_within_a_shortcut(standings, middle, end)
-      scale_falls(far - middle, far - at)
     }
   }
 }
@@ -117,10 +113,3 @@ proof fn hops_are_few(standings: Standings, at: Size) {
 
 // A logarithm that's fine enough to fall whenever a length is cut by a third.
 spec fn scale(length: Size) -> Int { length.bit_width() + (3 * length).bit_width() }
-
-proof fn scale_falls(shorter: Size, longer: Size) {
-  require shorter <= longer
-
-  claim scale(shorter) <= scale(longer)
-  claim if 3 * shorter < 2 * longer { scale(shorter) < scale(longer) }
-}
