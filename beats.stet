@@ -143,6 +143,7 @@ fn find_extents<T>(items: [T], is_better: fn(T, T) -> Bool, ties: Ties) -> Exten
 fn find_shortcuts(territories: [Stretch]) -> List<Size> {
   proved require surround_their_items(territories, territories.size) and leave_no_gap(territories)
 
+  claim result.size == territories.size
   claim follow_the_lead(result, territories, 0)
   claim are_balanced(result, territories, 0)
 
