@@ -53,7 +53,7 @@ pub fn scan<T>(items: [T], is_better: fn(T, T) -> Bool, ties: Ties) -> Standings
     every at in 0..items.size { is_first_best(items, is_better, at, result.territory(at)) }
   }
 
-  if items.first() is some(first) and compare(first, first, is_better) { refuse_comparison() }
+  if items.first() is some(first) { refuse_unless_strict(first, is_better) }
 
   Extents { reigns, territories } = find_extents(items, is_better, ties)
   shortcuts = find_shortcuts(territories)
@@ -168,9 +168,14 @@ fn find_shortcuts(territories: [Stretch]) -> List<Size> {
 // scan makes every comparison through here, so that its claim can count them.
 fn compare<T>(a: T, b: T, is_better: fn(T, T) -> Bool) -> Bool { is_better(a, b) }
 
-// This is scan's only panic of its own. It has a name so that a claim can allow just this one.
-fn refuse_comparison() -> never {
-  panic("the comparison has to be strict, like > and not >=. Pass :ties_count to make ties count")
+// This is scan's only panic of its own. It has a name so that a claim can allow just this one. Keep
+// the condition in here with it, or a caller under `must not panic` can't rule the panic out.
+fn refuse_unless_strict<T>(item: T, is_better: fn(T, T) -> Bool) {
+  claim not is_better(item, item)
+
+  if compare(item, item, is_better) {
+    panic("the comparison has to be strict, like > and not >=. Pass :ties_count to make ties count")
+  }
 }
 
 // A comparison for scan, under which the greater item wins. It panics on a NaN, which has no place

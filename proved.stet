@@ -6,7 +6,7 @@ part proofs/weighting
 // A generic function is only proved for the comparisons that it's given. This one stands for all of
 // them, valid or not: the items are labels, and `better` lists the pairs in which the first wins.
 pub fn scan_by_any_comparison(items: [Int], better: Set<(Int, Int)>, ties: Ties) -> Standings {
-  claim never panics except [beats.refuse_comparison]
+  claim never panics except [beats.refuse_unless_strict]
   claim terminates
 
   // It gives no answer if the first item is better than itself.
