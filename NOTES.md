@@ -13,9 +13,16 @@ None.
 7. Of equally large blocks, I'm given the leftmost, and then the tallest.
 8. A position outside the list, an empty stretch or a negative length is refused, and gets no answer.
 9. A stretch's leader is the earliest of its best items, under either rule for ties. I get it in time at most in proportion to the logarithm of the list's length, however often the lead changes.
-10. A comparison under which my first item is better than itself is refused, and a valid order never is. A scan panics only for that, or if my comparison does.
+10. A comparison under which my first item is better than itself is refused, and a valid order never is. A tally refuses it when that item arrives, in its history or as an addition. Scanning, starting a tally and adding to one panic only for that, or if my comparison does.
 11. `largest_block` never panics.
+12. After every addition, a tally under a valid order answers each question exactly as a scan of all its items would, within the same bound on time, and without calling my comparison.
+13. An addition reports an earlier item's reign as ended exactly when it is that item's later neighbor, so none is missed or reported twice. They come earliest first.
+14. A tally of n items, counting its history, has called my comparison at most 3n times, and adding them, with their reports, takes time in proportion to n in all.
+15. The unbeaten items of a scan or a tally are exactly those with no later neighbor, earliest first.
+16. A snapshot of a tally is an ordinary scan result, and later additions don't change it.
 
 ## Other rules
 - The refusal of a comparison says that it has to be strict, and that `:ties_count` is how to make ties count.
 - Finding leaders quickly may cost a scan up to 8 bytes an item, and about as much time again as finding the neighbors.
+- Starting a tally from a history is the same as adding its items in order, without the reports. So a report's record before, and its records in a row, reach back into the history.
+- A snapshot, and the list of unbeaten items, may take time in proportion to the items so far.
