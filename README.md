@@ -38,11 +38,12 @@ Items are named by their positions. A `Stretch` includes its `start` and not its
 | `reign(at)` | The stretch that it dominates, which is all that lies between those two. |
 | `is_record(at)`, `records()` | Whether nothing earlier beats it, and all such items. Equaling a record sets one only if ties are ignored. |
 | `record_streaks()` | The unbroken runs of records. |
+| `unbeaten()` | The items that have no later neighbor, earliest first. |
 | `leader(stretch)` | The item that a stretch is credited to: the earliest of its best, under either rule for ties. |
 | `territory(at)` | The longest stretch that it leads. This differs from its reign only where there are ties. |
 | `stretches_led(at)` | How many stretches it leads. Weight each item by this to add up the best of every stretch. |
 
-`scan`, `records` and `record_streaks` take time in proportion to the list, `leader` at most in proportion to the logarithm of the list's length, and the rest constant time. Ten million Ints take about 0.1 to 0.3 s to scan, and the result holds 40 bytes an item. A million leaders take about 0.1 s even on a steady trend, so for a rolling high, ask for the leader of each window.
+`scan`, `records`, `record_streaks` and `unbeaten` take time in proportion to the list, `leader` at most in proportion to the logarithm of the list's length, and the rest constant time. Ten million Ints take about 0.1 to 0.3 s to scan, and the result holds 40 bytes an item. A million leaders take about 0.1 s even on a steady trend, so for a rolling high, ask for the leader of each window.
 
 One thing can still take quadratic time. `greater` and `lesser` look through every float in both items on each call, in case one is a NaN. If your items are lists of floats, and a few are far longer than the rest, check for NaNs once yourself, and compare with a plain `>` or `<`.
 

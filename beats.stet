@@ -275,6 +275,23 @@ pub fn Standings.record_streaks(self) -> List<Stretch> {
   streaks
 }
 
+// The positions of the items that nothing later beats, in order.
+pub fn Standings.unbeaten(self) -> List<Size> {
+  claim every at in result { at < @size and @after(at) is none }
+  claim every at in 0..@size {
+    if @after(at) is none { result.has(at) }
+  }
+
+  claim every next in 1..result.size { result[next - 1] < result[next] }
+
+  var unbeaten = List<Size>()
+  for at in 0..@size {
+    if @after(at) is none { unbeaten.push(at) }
+  }
+
+  unbeaten
+}
+
 // The longest stretch that this item leads. It leads exactly the stretches inside this one that
 // include it. A stretch is led by the earliest of its best items, whatever the rule for ties, since
 // going by reigns would credit a tied stretch twice or not at all.

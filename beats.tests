@@ -47,10 +47,17 @@ test "infinities are ordered, and the two zeros tie" {
   expect all_after(standings) == [none, 3, 3, none]
 }
 
+test "an item that's only equaled stays unbeaten if ties are ignored" {
+  expect scan([5, 5, 5, 2], greater, :ties_ignored).unbeaten() == [0, 1, 2, 3]
+  expect scan([5, 5, 5, 2], greater, :ties_count).unbeaten() == [2, 3]
+  expect scan(List<Int>(), greater, each(Ties.all)).unbeaten().is_empty()
+}
+
 // The slow model: look outward from each item until something beats it.
 fn expect_plain_neighbors(levels: [Int], ties: Ties) {
   standings = scan(levels, greater, ties)
   expect standings.size == levels.size
+  var unbeaten = List<Size>()
   for at, level in levels {
     to_beat = if ties is :ties_count { level } else { level + 1 }
     before = levels[..at].find_last_where(other => other >= to_beat)
@@ -59,7 +66,10 @@ fn expect_plain_neighbors(levels: [Int], ties: Ties) {
     expect standings.after(at) == after
     expect standings.reign(at).start == (before else -1) + 1
     expect standings.reign(at).end == (after else levels.size)
+    if after is none { unbeaten.push(at) }
   }
+
+  expect standings.unbeaten() == unbeaten
 }
 
 // Every way to rank up to six items, ties included, and the empty list too.

@@ -31,6 +31,7 @@ fn try_every_shape() {
     standings = beats.scan(heights, beats.greater, ties)
     confirm(standings.records().size == record_count, "records")
     confirm(standings.record_streaks() == [Stretch { start: 0, end: record_count }], "streaks")
+    confirm(standings.unbeaten().last() == size - 1, "unbeaten")
     confirm(standings.leader(Stretch { start: 0, end: size }) == leader, "leader")
 
     var credited: i128 = 0
