@@ -12,6 +12,10 @@ pub type Ties = ties_count | ties_ignored
 // The consecutive positions from start up to, but not including, end.
 pub data Stretch { start: Size, end: Size }
 
+// The end that's stored for a reign or a territory that no item has ended yet. It stays right
+// however many more items come.
+const no_end: Size = Size.largest()
+
 // What a scan found. It holds positions and no items, so it can outlive the list.
 pub type Standings {
   pub readonly size: Size,
@@ -22,8 +26,7 @@ pub type Standings {
   // For each item, one that holds the lead some time after it, or else the end of the list.
   shortcuts: List<Size>,
 } where reigns.size == size and territories.size == size and shortcuts.size == size
-  claim surround_their_items(@reigns, @size) and surround_their_items(@territories, @size)
-  claim never_overlap(@territories) and leave_no_gap(@territories)
+  claim are_extents(@reigns, @territories, @size)
   claim follow_the_lead(@shortcuts, @territories, 0)
   claim are_balanced(@shortcuts, @territories, 0)
 
@@ -70,71 +73,89 @@ fn find_extents<T>(items: [T], is_better: fn(T, T) -> Bool, ties: Ties) -> Exten
   claim compare.calls.size <= max(0, 3 * items.size - 1)
 
   claim result.reigns.size == items.size and result.territories.size == items.size
-  claim surround_their_items(result.reigns, items.size)
-  claim surround_their_items(result.territories, items.size)
-  claim never_overlap(result.territories) and leave_no_gap(result.territories)
+  claim are_extents(result.reigns, result.territories, items.size)
   claim if is_order {
-    reach_back(items, is_better, ties, result.reigns)
-      and reach_forward(items, is_better, ties, result.reigns)
-      and reach_back(items, is_better, :ties_count, result.territories)
-      and reach_forward(items, is_better, :ties_ignored, result.territories)
+    follow_the_order(items, is_better, ties, result.reigns, result.territories)
   }
 
   var reigns = List<Stretch>(), territories = List<Stretch>()
   reigns.reserve(items.size)
   territories.reserve(items.size)
-
-  // The items that nothing later has bettered yet. None is better than the one below it.
-  var stack = List<Size>()
   for at in 0..items.size {
-    invariant compare.calls.size + stack.size <= 3 * at
-    invariant reigns.size == at and territories.size == at and past_top(stack) == at
-    invariant surround_their_items(reigns, items.size)
-    invariant matches_stack(territories, stack, items.size)
-    invariant every seen in 0..at { reigns[seen].end <= territories[seen].end }
-    invariant if is_order { reach_back(items, is_better, ties, reigns) }
-    invariant if is_order { reach_forward(items, is_better, ties, reigns) }
-
-    // A tie stops a territory on its way back, but not on its way forward.
-    invariant if is_order { reach_back(items, is_better, :ties_count, territories) }
-    invariant if is_order { reach_forward(items, is_better, :ties_ignored, territories) }
-
-    while stack.last() is some(top) and compare(items[at], items[top], is_better) {
-      invariant compare.calls.size + stack.size <= 3 * at
-      invariant reigns.size == at and territories.size == at
-      invariant surround_their_items(reigns, items.size)
-      invariant matches_stack(territories, stack, items.size)
-      invariant every seen in 0..at { reigns[seen].end <= territories[seen].end }
-      invariant if is_order { reach_back(items, is_better, ties, reigns) }
-      invariant if is_order { reach_forward(items, is_better, ties, reigns) }
-      invariant if is_order { reach_back(items, is_better, :ties_count, territories) }
-      invariant if is_order { reach_forward(items, is_better, :ties_ignored, territories) }
-      invariant if is_order {
-        every passed in past_top(stack)..at { is_better(items[at], items[passed]) }
-      }
-
-      reigns[top].end = min(reigns[top].end, at)  // A tie may have ended it already.
-      territories[top].end = at
-      _ = stack.pop()
+    invariant compare.calls.size + stack_size(territories) <= max(0, 3 * at - 1)
+    invariant reigns.size == at and territories.size == at and are_extents(reigns, territories, at)
+    invariant if is_order {
+      follow_the_order(items, is_better, ties, reigns, territories)
     }
 
-    start = if stack.last() is some(top) { top + 1 } else { 0 }
-    reigns.push(Stretch { start, end: items.size })
-    territories.push(Stretch { start, end: items.size })
-
-    // If the top isn't better than this item either, then they tie.
-    if stack.last() is some(top) and not compare(items[top], items[at], is_better) {
-      match ties {
-        :ties_count => reigns[top].end = at
-        :ties_ignored => reigns[at].start = reigns[top].start
-      }
-    }
-
-    stack.push(at)
+    place(items, at, is_better, ties, edit reigns, edit territories)
   }
 
   Extents { reigns, territories }
 }
+
+// Gives the next item its reign and its territory, and ends those of the items that it beats.
+//
+// The items that nothing later has bettered yet form a stack, in which none is better than the one
+// below it. That needs no list of its own: its top is the latest item, and each one's territory
+// begins just past the item below it.
+fn place<T>(
+  items: [T],
+  at: Size,
+  is_better: fn(T, T) -> Bool,
+  ties: Ties,
+  edit reigns: List<Stretch>,
+  edit territories: List<Stretch>,
+) {
+  require at < items.size, reigns.size == at, territories.size == at
+  proved require are_extents(reigns, territories, at)
+
+  spec is_in_order = is_strict_weak_order(items, is_better)
+    and follow_the_order(items, is_better, ties, old reigns, old territories)
+
+  // Each comparison but two takes an item off the stack.
+  claim compare.calls.size + stack_size(territories)
+    <= stack_size(old territories) + if at == 0 { 1 } else { 3 }
+
+  claim reigns.size == at + 1 and territories.size == at + 1
+  claim are_extents(reigns, territories, at + 1)
+  claim if is_in_order {
+    follow_the_order(items, is_better, ties, reigns, territories)
+  }
+
+  var start = at
+  while start > 0 and compare(items[at], items[start - 1], is_better) {
+    invariant compare.calls.size + stack_size(territories) <= stack_size(old territories)
+    invariant reigns.size == at and territories.size == at and start <= at
+    invariant are_extents(reigns, territories, at + 1) and are_ended_from(territories, start)
+    invariant if is_in_order {
+      follow_the_order(items, is_better, ties, reigns, territories)
+    }
+
+    invariant if is_in_order {
+      every passed in start..at { is_better(items[at], items[passed]) }
+    }
+
+    top = start - 1
+    reigns[top].end = min(reigns[top].end, at)  // A tie may have ended it already.
+    territories[top].end = at
+    start = territories[top].start
+  }
+
+  reigns.push(Stretch { start, end: no_end })
+  territories.push(Stretch { start, end: no_end })
+
+  // If the top isn't better than this item either, then they tie.
+  if start > 0 and not compare(items[start - 1], items[at], is_better) {
+    match ties {
+      :ties_count => reigns[start - 1].end = at
+      :ties_ignored => reigns[at].start = reigns[start - 1].start
+    }
+  }
+}
+
+// A stored stretch, as it stands in a list of this size.
+fn Stretch.cut_at(self, size: Size) -> Stretch { Stretch { start: @start, end: min(@end, size) } }
 
 // The lead passes from each item to its successor, which is the one that ends its territory. An
 // item's shortcut goes to its successor, and then along the next two shortcuts as well, unless the
@@ -153,7 +174,7 @@ fn find_shortcuts(territories: [Stretch]) -> List<Size> {
     invariant follow_the_lead(shortcuts, territories, at)
     invariant are_balanced(shortcuts, territories, at)
 
-    successor = territories[at].end
+    successor = territories[at].cut_at(size).end
     shortcuts[at] = successor
     if shortcuts.get(successor) is some(middle)
         and shortcuts.get(middle) is some(far)
@@ -215,7 +236,7 @@ pub fn Standings.reign(self, at: Size) -> Stretch {
 
   claim result.start == (@before(at) else -1) + 1 and result.end == (@after(at) else @size)
 
-  @reigns[at]
+  @reigns[at].cut_at(@size)
 }
 
 // The positions of the items that nothing earlier beats, in order. With :ties_count a record has
@@ -298,7 +319,7 @@ pub fn Standings.unbeaten(self) -> List<Size> {
 pub fn Standings.territory(self, at: Size) -> Stretch {
   require at < @size
 
-  @territories[at]
+  @territories[at].cut_at(@size)
 }
 
 // How many stretches this item leads. Over a list of n items, these add up to n * (n + 1) / 2.
@@ -308,7 +329,7 @@ pub fn Standings.stretches_led(self, at: Size) -> i128 {
   claim result == @count_led(at)
 
   proof count_is_product(self, at)
-  territory = @territories[at]
+  territory = @territory(at)
   i128(at + 1 - territory.start) * (territory.end - at)
 }
 

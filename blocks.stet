@@ -58,7 +58,8 @@ pub fn largest_block(bars: [Bar]) -> Block? fails TooWide {
   edges = edges_of(bars)
 
   // A largest block is as high as its lowest bar, and spreads until it meets a lower one.
-  reigns = find_extents(bars, is_lower, :ties_ignored).reigns
+  stored_reigns = find_extents(bars, is_lower, :ties_ignored).reigns
+  spec reigns = stored_reigns.map(reign => reign.cut_at(bars.size))
   var largest: Block? = none
   spec var made_from = 0
   for at, bar in bars {
@@ -80,7 +81,7 @@ pub fn largest_block(bars: [Bar]) -> Block? fails TooWide {
         and found.height == bars[made_from].height
     }
 
-    reign = reigns[at]
+    reign = stored_reigns[at].cut_at(bars.size)
     left = edges[reign.start]
     block = Block { bars: reign, left, width: edges[reign.end] - left, height: bar.height }
     proof if largest is not none { taller_comes_first(bars, reigns, made_from, at) }

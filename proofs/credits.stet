@@ -6,7 +6,7 @@ part of beats
 proof fn count_is_product(standings: Standings, at: Size) {
   require at < standings.size
 
-  spec territory = standings.territories[at]
+  spec territory = standings.territory(at)
   claim standings.count_led(at) == (at + 1 - territory.start) * (territory.end - at)
 
   prove every start in 0..standings.size {

@@ -2,9 +2,22 @@
 
 part of beats
 
-// Each stretch includes its own item, and stays inside a list of this size.
+// What's true of the reigns and territories once this many items have come, under any comparison.
+spec fn are_extents(reigns: [Stretch], territories: [Stretch], size: Int) -> Bool {
+  reigns.size == territories.size
+    and surround_their_items(reigns, size)
+    and surround_their_items(territories, size)
+    and never_overlap(territories)
+    and leave_no_gap(territories)
+    and are_stacked(territories)
+    and every at, reign in reigns { reign.end <= territories[at].end }
+}
+
+// Each stretch includes its own item, and if it has been ended, it was by one of this many items.
 spec fn surround_their_items(stretches: [Stretch], size: Int) -> Bool {
-  every at, stretch in stretches { stretch.start <= at < stretch.end <= size }
+  every at, stretch in stretches {
+    stretch.start <= at < stretch.end and (stretch.end < size or stretch.end == no_end)
+  }
 }
 
 // No two items are each in the other's territory, so no stretch has two leaders.
@@ -23,31 +36,41 @@ spec fn leave_no_gap(territories: [Stretch]) -> Bool {
   }
 }
 
-spec fn past_top(stack: [Size]) -> Int {
-  if stack.size == 0 { 0 } else { stack[stack.size - 1] + 1 }
+// The item just before a territory is below its owner on the stack, so it lasts at least as long.
+spec fn are_stacked(territories: [Stretch]) -> Bool {
+  every at in 0..territories.size {
+    every below in 0..at {
+      if territories[at].start == below + 1 { territories[at].end <= territories[below].end }
+    }
+  }
 }
 
-// The territories of the items on the stack are still open, and each begins just past the item
-// below it. Those past the top have been closed, perhaps by the item that's being placed.
-spec fn matches_stack(territories: [Stretch], stack: [Size], size: Int) -> Bool {
+// The item that's being placed has cleared the stack from `start` on, and has gone no further.
+spec fn are_ended_from(territories: [Stretch], start: Int) -> Bool {
   next = territories.size
-  surround_their_items(territories, size)
-    and never_overlap(territories)
-    and leave_no_gap(territories)
-    and (every upper in 0..stack.size {
-      every lower in 0..upper { stack[lower] < stack[upper] }
-    })
-    and (every depth, at in stack {
-      at < next
-        and territories[at].end == size
-        and territories[at].start == if depth == 0 { 0 } else { stack[depth - 1] + 1 }
-    })
-    and (every at in past_top(stack)..next { territories[at].end <= next })
-    and every territory in territories {
-      territory.end == size
-        or territory.end < next
-        or (territory.end == next and past_top(stack) <= territory.start)
-    }
+  0 <= start <= next
+    and (start == 0 or territories[start - 1].end == no_end)
+    and (every at in start..next { territories[at].end <= next })
+    and every territory in territories { territory.end != next or start <= territory.start }
+}
+
+spec fn stack_size(territories: [Stretch]) -> Int {
+  territories.count(territory => territory.end == no_end)
+}
+
+// The reigns and territories are right for the items that have been placed. A tie stops a territory
+// on its way back, but not on its way forward.
+spec fn follow_the_order<T: Exact>(
+  items: [T],
+  is_better: fn(T, T) -> Bool,
+  ties: Ties,
+  reigns: [Stretch],
+  territories: [Stretch],
+) -> Bool {
+  reach_back(items, is_better, ties, reigns)
+    and reach_forward(items, is_better, ties, reigns)
+    and reach_back(items, is_better, :ties_count, territories)
+    and reach_forward(items, is_better, :ties_ignored, territories)
 }
 
 // Each stretch begins just after the nearest earlier item that beats its own.
@@ -73,9 +96,9 @@ spec fn reach_forward<T: Exact>(
   ties: Ties,
   stretches: [Stretch],
 ) -> Bool {
-  every at, stretch in stretches {
-    at < stretch.end <= items.size
-      and (stretch.end == items.size or does_beat(items[stretch.end], items[at], is_better, ties))
+  stretches.size <= items.size and every at, stretch in stretches {
+    at < stretch.end
+      and (stretch.end >= items.size or does_beat(items[stretch.end], items[at], is_better, ties))
       and every between in at + 1..min(stretch.end, stretches.size) {
         not does_beat(items[between], items[at], is_better, ties)
       }
