@@ -59,7 +59,7 @@ For any valid order, and both rules for ties:
 - A stretch's leader is the earliest of its best items.
 
 Even if the comparison isn't a valid order:
-- Every stretch is credited to exactly one of its items. `leader` finds it in at most 6 log₂ n + 12 steps, where n is the list's length, and a step is one move to a later item.
+- Every stretch is credited to exactly one of its items. `leader` finds it in at most 6 log₂ n + 12 steps, where n is the list's length, and a step is one move inward from each end of the stretch.
 - `stretches_led` is exactly the number of stretches that an item leads, and those numbers add up to n(n + 1)/2. Weighting any values by them gives the same total as adding up the value of every stretch's leader.
 - A scan of n items ends, and calls your comparison at most 3n times.
 - A scan is refused exactly when its first item is better than itself, so a valid order never is. It panics only for that, or if your comparison does.

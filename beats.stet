@@ -16,6 +16,9 @@ pub data Stretch { start: Size, end: Size }
 // however many more items come.
 const no_end: Size = Size.largest()
 
+// The position of an item on the stack, or -1 for the floor that the stack stands on.
+type Link = Int where -1 <= it < no_end
+
 // What a scan found. It holds positions and no items, so it can outlive the list.
 pub type Standings {
   pub readonly size: Size,
@@ -23,12 +26,11 @@ pub type Standings {
   reigns: List<Stretch>,
   // For each item, the longest stretch that it leads.
   territories: List<Stretch>,
-  // For each item, one that holds the lead some time after it, or else the end of the list.
-  shortcuts: List<Size>,
+  // For each item, one that was some way below it on the stack.
+  shortcuts: List<Link>,
 } where reigns.size == size and territories.size == size and shortcuts.size == size
   claim are_extents(@reigns, @territories, @size)
-  claim follow_the_lead(@shortcuts, @territories, 0)
-  claim are_balanced(@shortcuts, @territories, 0)
+  claim go_down_the_stack(@shortcuts, @territories) and are_balanced(@shortcuts, @territories)
 
 // Finds every item's neighbors in one pass. is_better(a, b) says whether a is strictly better than
 // b, and two items tie if neither is better. It has to be an order that a sort would accept, so
@@ -157,33 +159,38 @@ fn place<T>(
 // A stored stretch, as it stands in a list of this size.
 fn Stretch.cut_at(self, size: Size) -> Stretch { Stretch { start: @start, end: min(@end, size) } }
 
-// The lead passes from each item to its successor, which is the one that ends its territory. An
-// item's shortcut goes to its successor, and then along the next two shortcuts as well, unless the
-// second is at least twice as long as the first. In a rising list their lengths are 1, 3, 7, 15 and
-// so on. These are skew-binary jump pointers, but measured in positions, so no depths are stored.
-fn find_shortcuts(territories: [Stretch]) -> List<Size> {
-  proved require surround_their_items(territories, territories.size) and leave_no_gap(territories)
+fn find_shortcuts(territories: [Stretch]) -> List<Link> {
+  proved require surround_their_items(territories, territories.size) and are_stacked(territories)
 
   claim result.size == territories.size
-  claim follow_the_lead(result, territories, 0)
-  claim are_balanced(result, territories, 0)
+  claim go_down_the_stack(result, territories) and are_balanced(result, territories)
 
-  size = territories.size
-  var shortcuts = List<Size>.filled(size, size)
-  for at in reverse 0..size {
-    invariant follow_the_lead(shortcuts, territories, at)
-    invariant are_balanced(shortcuts, territories, at)
+  var shortcuts = List<Link>.filled(territories.size, -1)
+  for at, territory in territories {
+    invariant shortcuts.size == territories.size
+    invariant go_down_the_stack(shortcuts[..at], territories)
+    invariant are_balanced(shortcuts[..at], territories)
 
-    successor = territories[at].cut_at(size).end
-    shortcuts[at] = successor
-    if shortcuts.get(successor) is some(middle)
-        and shortcuts.get(middle) is some(far)
-        and far - middle < 2 * (middle - successor) {
-      shortcuts[at] = far
-    }
+    set_shortcut(edit shortcuts, at, territory.start - 1)
   }
 
   shortcuts
+}
+
+// An item's shortcut goes to the one below it on the stack, and then along the next two shortcuts
+// as well, unless the second is at least twice as long as the first. In a falling list their
+// lengths are 1, 3, 7, 15 and so on. These are skew-binary jump pointers, but measured in
+// positions, so no depths are stored. They point backward, so later items never change them.
+fn set_shortcut(edit shortcuts: [Link], at: Size, below: Link) {
+  require at < shortcuts.size
+
+  // Choosing a value and storing it once makes a scan of a falling list a third slower.
+  shortcuts[at] = below
+  if shortcuts.get(below) is some(middle)
+      and shortcuts.get(middle) is some(far)
+      and middle - far < 2 * (below - middle) {
+    shortcuts[at] = far
+  }
 }
 
 // scan makes every comparison through here, so that its claim can count them.
@@ -341,30 +348,35 @@ pub fn Standings.leader(self, stretch: Stretch) -> Size {
   claim terminates
 
   // Its steps grow only with the number of binary digits in the list's length.
-  claim Standings.advance.calls.size <= 6 * @size.bit_width() + 6
+  claim Standings.descend.calls.size <= 6 * @size.bit_width() + 6
 
   // Every stretch has exactly one leader, even if the comparison wasn't a valid order.
   claim stretch.start <= result < stretch.end
   claim every at in 0..@size { @leads(at, stretch) == (at == result) }
 
-  proof steps_are_few(self, stretch.start, stretch.end)
-  var leader = stretch.start
-  while @territories[leader].end < stretch.end {
-    invariant stretch.start <= leader < stretch.end and @territories[leader].start <= stretch.start
-    invariant Standings.advance.calls.size + @steps(leader, stretch.end)
-      == @steps(stretch.start, stretch.end)
+  // The search closes in from both ends. The late side has the shortcuts, and so sets the bound.
+  // The early side follows each change of lead, which is far quicker if there are few.
+  var early = stretch.start, late = stretch.end - 1
+  proof steps_are_few(self, late, stretch.start)
+  while @territories[early].end < stretch.end {
+    invariant stretch.start <= early < stretch.end and @territories[early].start <= stretch.start
+    invariant stretch.start <= late < stretch.end <= @territories[late].end
+    invariant Standings.descend.calls.size + @steps(late, stretch.start)
+      == @steps(stretch.end - 1, stretch.start)
 
-    leader = @advance(leader, stretch.end)
+    if @territories[late].start <= stretch.start { return late }
+    early = @territories[early].end
+    late = @descend(late, stretch.start)
   }
 
-  leader
+  early
 }
 
-// One step of leader's search: the shortcut if it stays short of the end, or else the successor.
-fn Standings.advance(self, at: Size, end: Size) -> Size {
+// One step down the stack: the shortcut if it doesn't pass the start, or else the item below.
+fn Standings.descend(self, at: Size, start: Size) -> Link {
   require at < @size
 
-  if @shortcuts[at] < end { @shortcuts[at] } else { @territories[at].end }
+  if @shortcuts[at] >= start { @shortcuts[at] } else { @territories[at].start - 1 }
 }
 
 // The claims above are written in terms of these definitions.

@@ -215,7 +215,7 @@ test "each stretch is credited once" (levels: List<Level>, ties: Ties) {
   expect_plain_credits(levels.map(level => Int(level)), ties)
 }
 
-// The lead seldom changes in the lists above, so they have no long shortcuts.
+// The lead seldom changes in the lists above.
 test "each stretch of a trend with dips and ties is credited once" (seed: u64, ties: Ties) {
   var rng = random.new(seed), level = 0
   levels = List.filled_by(100, _ => {
@@ -224,6 +224,12 @@ test "each stretch of a trend with dips and ties is credited once" (seed: u64, t
   })
 
   expect_plain_credits(levels, ties)
+}
+
+// A stretch over the top of a hill is far from its leader at both ends.
+test "each stretch of a rough hill is credited once" (seed: u64, ties: Ties) {
+  var rng = random.new(seed)
+  expect_plain_credits(List.filled_by(120, at => rng.below(4) - (at - 40).abs()), ties)
 }
 
 test "a NaN anywhere in a list stops the scan" {

@@ -2,96 +2,94 @@
 
 part of beats
 
-// From this position on, each shortcut goes past its item's territory, and any item that it reaches
-// has taken all of that territory over.
-spec fn follow_the_lead(shortcuts: [Size], territories: [Stretch], from: Int) -> Bool {
-  size = territories.size
-  shortcuts.size == size and from >= 0 and every at in from..size {
-    at < territories[at].end <= shortcuts[at] <= size
-      and (shortcuts[at] == size or territories[shortcuts[at]].start <= territories[at].start)
+// Each shortcut goes back past its item's territory, to an item whose own lasts at least as long.
+spec fn go_down_the_stack(shortcuts: [Link], territories: [Stretch]) -> Bool {
+  shortcuts.size <= territories.size and every at, shortcut in shortcuts {
+    shortcut < territories[at].start <= at
+      and (shortcut == -1 or territories[at].end <= territories[shortcut].end)
   }
 }
 
-// From this position on, each shortcut goes to its item's successor, or else joins two of which the
-// second is under twice as long as the first. The two that come after it can't be joined.
-spec fn are_balanced(shortcuts: [Size], territories: [Stretch], from: Int) -> Bool {
-  shortcuts.size == territories.size and from >= 0 and every at in from..shortcuts.size {
-    successor = territories[at].end
-    not can_join(shortcuts, shortcuts[at])
-      and (shortcuts[at] == successor
-        or (can_join(shortcuts, successor) and shortcuts[at] == shortcuts[shortcuts[successor]]))
+// Each shortcut goes to the item below its own, or else joins two of which the second is under
+// twice as long as the first. The two that come after it can't be joined.
+spec fn are_balanced(shortcuts: [Link], territories: [Stretch]) -> Bool {
+  shortcuts.size <= territories.size and every at, shortcut in shortcuts {
+    below = territories[at].start - 1
+    not can_join(shortcuts, shortcut)
+      and (shortcut == below
+        or (can_join(shortcuts, below) and shortcut == shortcuts[shortcuts[below]]))
   }
 }
 
-spec fn can_join(shortcuts: [Size], at: Size) -> Bool {
-  at < shortcuts.size
-    and shortcuts[at] < shortcuts.size
-    and shortcuts[shortcuts[at]] - shortcuts[at] < 2 * (shortcuts[at] - at)
+spec fn can_join(shortcuts: [Link], at: Int) -> Bool {
+  0 <= at < shortcuts.size
+    and 0 <= shortcuts[at] < at
+    and shortcuts[at] - shortcuts[shortcuts[at]] < 2 * (at - shortcuts[at])
 }
 
-// How many steps leader has left to take from here.
-spec fn Standings.steps(self, at: Size, end: Size) -> Int {
-  require at < end <= @size
-  decreases end - at
+// How many steps the late side of leader's search has left to take from here.
+spec fn Standings.steps(self, at: Size, start: Size) -> Int {
+  require start <= at < @size
+  decreases at
 
   claim result >= 0
 
-  if @territories[at].end < end { 1 + @steps(@advance(at, end), end) } else { 0 }
+  if @territories[at].start > start { 1 + @steps(@descend(at, start), start) } else { 0 }
 }
 
-// How many shortcuts lead from here to the end of the list.
-spec fn Standings.hops(self, at: Size) -> Int {
-  require at <= @size
-  decreases @size - at
+// How many shortcuts lead from here to the floor.
+spec fn Standings.hops(self, at: Link) -> Int {
+  require at < @size
+  decreases at + 1
 
   claim result >= 0
 
-  if at < @size { 1 + @hops(@shortcuts[at]) } else { 0 }
+  if at >= 0 { 1 + @hops(@shortcuts[at]) } else { 0 }
 }
 
-proof fn steps_are_few(standings: Standings, at: Size, end: Size) {
-  require at < end <= standings.size
+proof fn steps_are_few(standings: Standings, at: Size, start: Size) {
+  require start <= at < standings.size
 
-  claim standings.steps(at, end) <= 6 * standings.size.bit_width() + 6
+  claim standings.steps(at, start) <= 6 * standings.size.bit_width() + 6
 
   hops_are_few(standings, at)
-  steps_from_afar(standings, at, end)
+  steps_from_afar(standings, at, start)
 }
 
 // A search takes shortcuts until it comes to one that would go too far.
-proof fn steps_from_afar(standings: Standings, at: Size, end: Size) {
-  require at < end <= standings.size
-  decreases end - at
+proof fn steps_from_afar(standings: Standings, at: Size, start: Size) {
+  require start <= at < standings.size
+  decreases at
 
-  claim standings.steps(at, end) <= standings.hops(at) + 5 * standings.size.bit_width() + 5
+  claim standings.steps(at, start) <= standings.hops(at) + 5 * standings.size.bit_width() + 5
 
   shortcut = standings.shortcuts[at]
-  if shortcut < end {
-    steps_from_afar(standings, shortcut, end)
+  if shortcut >= start {
+    steps_from_afar(standings, shortcut, start)
   } else {
-    steps_within_a_shortcut(standings, at, end)
-    prove scale(shortcut - at) <= 2 * standings.size.bit_width() + 2
+    steps_within_a_shortcut(standings, at, start)
+    prove scale(at - shortcut) <= 2 * standings.size.bit_width() + 2
   }
 }
 
 // Then it goes into one of the two that were joined to make that one. Going into the first adds a
 // hop, and going into the second cuts the length by a third, so neither can happen often.
-proof fn steps_within_a_shortcut(standings: Standings, at: Size, end: Size) {
-  require at < end <= standings.size, end <= standings.shortcuts[at]
-  decreases end - at
+proof fn steps_within_a_shortcut(standings: Standings, at: Size, start: Size) {
+  require start <= at < standings.size, standings.shortcuts[at] < start
+  decreases at
 
-  claim standings.steps(at, end) + standings.hops(at)
-    <= standings.size.bit_width() + 1 + 2 * scale(standings.shortcuts[at] - at)
+  claim standings.steps(at, start) + standings.hops(at)
+    <= standings.size.bit_width() + 1 + 2 * scale(at - standings.shortcuts[at])
 
   hops_are_few(standings, at)
-  successor = standings.territories[at].end
-  if successor < end {
-    middle = standings.shortcuts[successor]
+  below = standings.territories[at].start - 1
+  if below >= start {
+    middle = standings.shortcuts[below]
     prove standings.hops(middle) == standings.hops(at)
-    if end <= middle {
-      steps_within_a_shortcut(standings, successor, end)
+    if middle < start {
+      steps_within_a_shortcut(standings, below, start)
     } else {
-      steps_within_a_shortcut(standings, middle, end)
+      steps_within_a_shortcut(standings, middle, start)
     }
   }
 }
@@ -99,16 +97,16 @@ proof fn steps_within_a_shortcut(standings: Standings, at: Size, end: Size) {
 // After the first shortcut from anywhere, each is at most half as long as the next.
 proof fn hops_are_few(standings: Standings, at: Size) {
   require at < standings.size
-  decreases standings.size - at
+  decreases at
 
   spec next = standings.shortcuts[at]
   spec limit = standings.size.bit_width() + 1
   claim standings.hops(at) <= limit
-  claim if next < standings.size {
-    standings.hops(next) + (standings.shortcuts[next] - next).bit_width() <= limit
+  claim if next >= 0 {
+    standings.hops(next) + (next - standings.shortcuts[next]).bit_width() <= limit
   }
 
-  if next < standings.size { hops_are_few(standings, next) }
+  if next >= 0 { hops_are_few(standings, next) }
 }
 
 // A logarithm that's fine enough to fall whenever a length is cut by a third.

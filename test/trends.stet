@@ -12,6 +12,7 @@ fn main() {
     tasks.isolated(limits: limits, () => try_rising_prefixes(ties))
     tasks.isolated(limits: limits, () => try_falling_steps(ties))
     tasks.isolated(limits: limits, () => try_uneven_steps(ties))
+    tasks.isolated(limits: limits, () => try_a_hill(ties))
   }
 }
 
@@ -47,5 +48,21 @@ fn try_uneven_steps(ties: Ties) {
   standings = beats.scan(levels, beats.greater, ties)
   for end in window..=size {
     confirm_leader(standings, end - window, end, levels[end - 1])
+  }
+}
+
+// Both ends of these stretches are far from the top. The way down has dips from 0 to 6 items wide.
+fn try_a_hill(ties: Ties) {
+  var levels = List.filled_by(size + 1, at => at)
+  while levels.size <= 2 * size {
+    for width in 0..7 {
+      levels.push(2 * size - levels.size)
+      levels.grow_by(width, -size)
+    }
+  }
+
+  standings = beats.scan(levels, beats.greater, ties)
+  for reach in 0..=size {
+    confirm_leader(standings, size - reach, size + reach + 1, size)
   }
 }
