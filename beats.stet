@@ -2,7 +2,7 @@
 
 pub module
 
-part blocks, proofs/blocks, proofs/credits, proofs/scan, proofs/shortcuts
+part blocks, tally, proofs/blocks, proofs/credits, proofs/scan, proofs/shortcuts
 
 must only panic explicitly
 
@@ -44,6 +44,7 @@ pub fn scan<T>(items: [T], is_better: fn(T, T) -> Bool, ties: Ties) -> Standings
 
   // It makes at most three comparisons for each item, whatever they answer.
   claim compare.calls.size <= 3 * items.size
+  claim compare.calls.size + result.comparisons_saved() <= 3 * items.size
 
   // A neighbor beats its item, and nothing between them does. If there's none, nothing does.
   claim if is_order {
@@ -57,6 +58,8 @@ pub fn scan<T>(items: [T], is_better: fn(T, T) -> Bool, ties: Ties) -> Standings
   claim if is_order {
     every at in 0..items.size { is_first_best(items, is_better, at, result.territory(at)) }
   }
+
+  claim if is_order { result.are_right_for(items, is_better, ties) }
 
   if items.first() is some(first) { refuse_unless_strict(first, is_better) }
 
@@ -73,6 +76,7 @@ fn find_extents<T>(items: [T], is_better: fn(T, T) -> Bool, ties: Ties) -> Exten
 
   // The first item needs no comparison here, which leaves room for scan's own.
   claim compare.calls.size <= max(0, 3 * items.size - 1)
+  claim compare.calls.size + stack_size(result.territories) <= max(0, 3 * items.size - 1)
 
   claim result.reigns.size == items.size and result.territories.size == items.size
   claim are_extents(result.reigns, result.territories, items.size)
@@ -193,11 +197,32 @@ fn set_shortcut(edit shortcuts: [Link], at: Size, below: Link) {
   }
 }
 
-// scan makes every comparison through here, so that its claim can count them.
+// Carries a scan on by one item, which is the last of these.
+fn Standings.extend<T>(edit self, items: [T], is_better: fn(T, T) -> Bool, ties: Ties) {
+  require items.size == @size + 1
+
+  claim @size == items.size
+  claim compare.calls.size + @comparisons_saved() <= (old self).comparisons_saved() + 3
+  claim if is_strict_weak_order(items, is_better)
+      and (old self).are_right_for(items, is_better, ties) {
+    @are_right_for(items, is_better, ties)
+  }
+
+  at = @size
+  if at == 0 { refuse_unless_strict(items[at], is_better) }
+
+  place(items, at, is_better, ties, edit @reigns, edit @territories)
+  @shortcuts.push(-1)
+  set_shortcut(edit @shortcuts, at, @territories[at].start - 1)
+  @size = items.size
+}
+
+// Every comparison is made through here, so that claims can count them.
 fn compare<T>(a: T, b: T, is_better: fn(T, T) -> Bool) -> Bool { is_better(a, b) }
 
-// This is scan's only panic of its own. It has a name so that a claim can allow just this one. Keep
-// the condition in here with it, or a caller under `must not panic` can't rule the panic out.
+// This is the only panic of a scan's own, or an addition's. It has a name so that a claim can allow
+// just this one. Keep the condition in here with it, or a caller under `must not panic` can't rule
+// the panic out.
 fn refuse_unless_strict<T>(item: T, is_better: fn(T, T) -> Bool) {
   claim not is_better(item, item)
 
@@ -380,6 +405,19 @@ fn Standings.descend(self, at: Size, start: Size) -> Link {
 }
 
 // The claims above are written in terms of these definitions.
+
+// These standings are right for as many of the items as they cover.
+pub spec fn Standings.are_right_for<T: Exact>(
+  self,
+  items: [T],
+  is_better: fn(T, T) -> Bool,
+  ties: Ties,
+) -> Bool {
+  follow_the_order(items, is_better, ties, @reigns, @territories)
+}
+
+// Each item saves one of its three comparisons for the later item that betters it.
+pub spec fn Standings.comparisons_saved(self) -> Int { stack_size(@territories) }
 
 // The stretch includes the item, and lies inside its territory.
 pub spec fn Standings.leads(self, at: Size, stretch: Stretch) -> Bool {

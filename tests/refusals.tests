@@ -1,6 +1,6 @@
 // A caller's mistake has to panic, and never get an answer that looks right. Each test also tries
 // the values just inside the limit, so that refusing too much fails it too.
-import beats { Bar, Stretch, Ties }
+import beats { Bar, Standings, Stretch, Tally, Ties }
 import runtime
 import sim
 import tasks
@@ -11,11 +11,23 @@ fn does_panic(call: concurrent fn()) -> Bool {
   false
 }
 
+type Source = scan | tally
+
+fn sevens(size: Size, source: Source) -> Standings {
+  if source is :scan {
+    return beats.scan(List.filled(size, 7), beats.greater, :ties_count)
+  }
+
+  var tally = Tally<Int>.new(:ties_count)
+  for _ in 0..size { tally.add(7, beats.greater) }
+  tally.standings
+}
+
 type Question = before | after | reign | is_record | territory | stretches_led
 
 test "a position is refused exactly when it's outside the list" {
   size = each(0, 3)
-  standings = beats.scan(List.filled(size, 7), beats.greater, :ties_count)
+  standings = sevens(size, each(Source.all))
   question = each(Question.all)
   at = each(Int.min_value(), -1, 0, 2, 3, 4, Int.max_value())
   was_refused = does_panic(() => match question {
@@ -32,7 +44,7 @@ test "a position is refused exactly when it's outside the list" {
 
 test "a stretch is refused exactly when it's empty, backward or outside the list" {
   size = each(0, 3)
-  standings = beats.scan(List.filled(size, 7), beats.greater, :ties_count)
+  standings = sevens(size, each(Source.all))
   start = each(-1..=4)
   end = each(-1..=4)
   was_refused = does_panic(() => { _ = standings.leader(Stretch { start, end }) })
@@ -114,4 +126,62 @@ test "a lone NaN is refused, and any other lone float is a record" {
   expect does_panic(() => { _ = beats.scan([0.0 / 0.0], beats.lesser, ties) })
   expect beats.scan([1.5], beats.greater, ties).records() == [0]
   expect beats.scan([1.5], beats.lesser, ties).records() == [0]
+}
+
+test "a tally refuses a position until it has arrived" {
+  var tally = Tally.of([1, 3, 3, 2], beats.greater, each(Ties.all))
+  has_arrived = each(false, true)
+  if has_arrived { tally.add(5, beats.greater) }
+  whole = Stretch { start: 0, end: 5 }
+  expect does_panic(() => { _ = tally.standings.before(4) }) == not has_arrived
+  expect does_panic(() => { _ = tally.standings.leader(whole) }) == not has_arrived
+}
+
+test "a tally refuses >= when its first item arrives, and no sooner" {
+  ties = each(Ties.all)
+  var comparisons = 0
+  from_nothing = Tally.of(List<Int>(), (a, b) => {
+    comparisons += 1
+    a >= b
+  }, ties)
+
+  expect from_nothing.standings.size == 0
+  expect from_nothing.standings.records().is_empty()
+  expect comparisons == 0
+
+  for empty in [from_nothing, Tally<Int>.new(ties)] {
+    expect does_panic(() => {
+      var tally = copy empty
+      tally.add(7, (a, b) => a >= b)
+    })
+
+    expect runtime.last_stop() is some(stop) and stop.message.contains("has to be strict")
+  }
+
+  expect does_panic(() => { _ = Tally.of([7], (a, b) => a >= b, ties) })
+  expect not does_panic(() => { _ = Tally.of([7], (a, b) => a > b, ties) })
+}
+
+test "only a tally's first item is compared with itself" {
+  odd_one = each(0..3)
+  ties = each(Ties.all)
+  was_refused = does_panic(() => {
+    var tally = Tally<Int>.new(ties)
+    for item in 0..3 {
+      tally.add(item, (a, b) => a > b or (a == odd_one and b == odd_one))
+    }
+  })
+
+  expect was_refused == (odd_one == 0)
+}
+
+test "a tally refuses a NaN when it arrives" {
+  history = List.filled(each(0..3), 1.0)
+  reading = each(0.0 / 0.0, 1.0)
+  was_refused = does_panic(() => {
+    var tally = Tally.of(history, beats.greater, :ties_count)
+    tally.add(reading, beats.greater)
+  })
+
+  expect was_refused == reading.is_nan()
 }
