@@ -9,14 +9,36 @@ pub type Tally<T> {
   pub readonly ties: Ties,
   // What a scan of those items would find. Ask it anything between additions, at no extra cost.
   pub readonly standings: Standings,
+  // The latest run of records, which is empty only if the tally is.
+  streak: Stretch,
 } where standings.size == items.size
+  claim is_latest_streak(@standings, @streak)
+
+// What an addition did.
+pub data Report {
+  // The new item's position.
+  at: Size,
+  // The nearest earlier item that beats it, or none if it's a record.
+  beaten_by: Size?,
+  // The items whose later neighbor it is, earliest first.
+  reigns_ended: List<Size>,
+  // None unless it's a record, and isn't the first item.
+  record_before: PastRecord?,
+  // How many records in a row end with it, which is 0 if it isn't one.
+  records_in_a_row: Size,
+}
+
+// `stood_for` is how many positions later the next record came.
+pub data PastRecord { at: Size, stood_for: Size }
+
+const no_streak = Stretch { start: 0, end: 0 }
 
 // A tally with no items yet.
 pub fn Tally.new(ties: Ties) -> Tally<T> {
   claim result.items.size == 0 and result.ties == ties
 
   standings = Standings { size: 0, reigns: [], territories: [], shortcuts: [] }
-  Tally { items: [], ties, standings }
+  Tally { items: [], ties, standings, streak: no_streak }
 }
 
 // A tally that's as if these items had been added in order. It refuses a comparison as scan does.
@@ -27,20 +49,61 @@ pub fn Tally.of(take history: List<T>, is_better: fn(T, T) -> Bool, ties: Ties) 
   claim result.is_right_under(is_better)
 
   standings = scan(history, is_better, ties)
-  Tally { items: history, ties, standings }
+  streak = standings.record_streaks().last() else no_streak
+  Tally { items: history, ties, standings, streak }
 }
 
 // Gives an item the next position. It panics if this is the first item, and is better than itself.
 // One addition may be slow, but n of them take time in proportion to n.
-pub fn Tally.add(edit self, take item: T, is_better: fn(T, T) -> Bool) {
+pub fn Tally.add(edit self, take item: T, is_better: fn(T, T) -> Bool) -> Report {
   claim terminates
   claim identical(@items, old @items + [old item]) and @ties == old @ties
   claim compare.calls.size + @standings.comparisons_saved()
     <= (old @standings).comparisons_saved() + 3
   claim if (old self).is_right_under(is_better) { @is_right_under(is_better) }
+  claim result.at == (old @items).size and result.agrees_with(@standings)
 
+  at = @items.size
   @items.push(item)
   @standings.extend(@items, is_better, @ties)
+
+  var report = Report {
+    at,
+    beaten_by: @standings.before(at),
+    reigns_ended: @standings.reigns_ended_by(at),
+    record_before: none,
+    records_in_a_row: 0,
+  }
+
+  if @standings.is_record(at) {
+    previous = @streak.end - 1
+    if previous >= 0 {
+      report.record_before = PastRecord { at: previous, stood_for: at - previous }
+    }
+
+    @streak = Stretch { start: if @streak.end == at { @streak.start } else { at }, end: at + 1 }
+    report.records_in_a_row = @streak.end - @streak.start
+  }
+
+  report
+}
+
+// This retraces the item's way down the stack, so it takes a step for each item that it took off,
+// and one for the item that it stopped at, which it may have tied with.
+fn Standings.reigns_ended_by(self, later: Size) -> List<Size> {
+  require later < @size
+
+  claim @are_ended_by(result, later)
+
+  var ended = List<Size>(), start = later
+  while start > 0 and start >= @territories[later].start {
+    top = start - 1
+    if @reigns[top].end == later { ended.push(top) }
+    start = @territories[top].start
+  }
+
+  ended.reverse()
+  ended
 }
 
 // A copy of the standings, which later additions don't change.
@@ -55,4 +118,38 @@ pub fn Tally.snapshot(self) -> Standings {
 // If this is a valid order for the items, the standings are right for them.
 pub spec fn Tally.is_right_under(self, is_better: fn(T, T) -> Bool) -> Bool {
   not is_strict_weak_order(@items, is_better) or @standings.are_right_for(@items, is_better, @ties)
+}
+
+// The report says what the standings do about its item.
+pub spec fn Report.agrees_with(self, standings: Standings) -> Bool {
+  if @at >= standings.size { return false }
+  first_in_a_row = @at + 1 - @records_in_a_row
+  @beaten_by == standings.before(@at)
+    and standings.are_ended_by(@reigns_ended, @at)
+    and (@record_before is not none) == (@at > 0 and standings.is_record(@at))
+    and (if @record_before is some(record) {
+      record.at < @at
+        and record.stood_for == @at - record.at
+        and standings.is_record(record.at)
+        and every between in record.at + 1..@at { not standings.is_record(between) }
+    })
+    and 0 <= first_in_a_row
+    and (first_in_a_row == 0 or not standings.is_record(first_in_a_row - 1))
+    and every at in first_in_a_row..@at + 1 { standings.is_record(at) }
+}
+
+// These are exactly the items whose later neighbor is that one, each once, and earliest first.
+pub spec fn Standings.are_ended_by(self, ended: [Size], later: Size) -> Bool {
+  (every at in ended { at < @size and @after(at) == later })
+    and (every at in 0..@size {
+      if @after(at) == later { ended.has(at) }
+    })
+    and every next in 1..ended.size { ended[next - 1] < ended[next] }
+}
+
+spec fn is_latest_streak(standings: Standings, streak: Stretch) -> Bool {
+  if standings.size == 0 { return streak == no_streak }
+  streak.start < streak.end <= standings.size
+    and (streak.start == 0 or not standings.is_record(streak.start - 1))
+    and every at in streak.start..standings.size { standings.is_record(at) == (at < streak.end) }
 }

@@ -19,7 +19,7 @@ fn sevens(size: Size, source: Source) -> Standings {
   }
 
   var tally = Tally<Int>.new(:ties_count)
-  for _ in 0..size { tally.add(7, beats.greater) }
+  for _ in 0..size { _ = tally.add(7, beats.greater) }
   tally.standings
 }
 
@@ -131,7 +131,7 @@ test "a lone NaN is refused, and any other lone float is a record" {
 test "a tally refuses a position until it has arrived" {
   var tally = Tally.of([1, 3, 3, 2], beats.greater, each(Ties.all))
   has_arrived = each(false, true)
-  if has_arrived { tally.add(5, beats.greater) }
+  if has_arrived { _ = tally.add(5, beats.greater) }
   whole = Stretch { start: 0, end: 5 }
   expect does_panic(() => { _ = tally.standings.before(4) }) == not has_arrived
   expect does_panic(() => { _ = tally.standings.leader(whole) }) == not has_arrived
@@ -152,7 +152,7 @@ test "a tally refuses >= when its first item arrives, and no sooner" {
   for empty in [from_nothing, Tally<Int>.new(ties)] {
     expect does_panic(() => {
       var tally = copy empty
-      tally.add(7, (a, b) => a >= b)
+      _ = tally.add(7, (a, b) => a >= b)
     })
 
     expect runtime.last_stop() is some(stop) and stop.message.contains("has to be strict")
@@ -168,7 +168,7 @@ test "only a tally's first item is compared with itself" {
   was_refused = does_panic(() => {
     var tally = Tally<Int>.new(ties)
     for item in 0..3 {
-      tally.add(item, (a, b) => a > b or (a == odd_one and b == odd_one))
+      _ = tally.add(item, (a, b) => a > b or (a == odd_one and b == odd_one))
     }
   })
 
@@ -180,7 +180,7 @@ test "a tally refuses a NaN when it arrives" {
   reading = each(0.0 / 0.0, 1.0)
   was_refused = does_panic(() => {
     var tally = Tally.of(history, beats.greater, :ties_count)
-    tally.add(reading, beats.greater)
+    _ = tally.add(reading, beats.greater)
   })
 
   expect was_refused == reading.is_nan()

@@ -27,7 +27,7 @@ fn expect_to_keep_up(history: [Int], feed: [Int], ties: Ties) {
   var tally = Tally.of(history, greater, ties)
   expect_same_answers(tally.standings, beats.scan(history, greater, ties))
   for at in history.size..levels.size {
-    tally.add(levels[at], greater)
+    _ = tally.add(levels[at], greater)
     expect_same_answers(tally.standings, beats.scan(levels[..at + 1], greater, ties))
   }
 
@@ -64,7 +64,7 @@ test "later additions don't change a snapshot" {
   ties = each(Ties.all)
   var tally = Tally.of([1, 3, 3, 2], greater, ties)
   snapshot = tally.snapshot()
-  tally.add(5, greater)
+  _ = tally.add(5, greater)
   expect tally.standings.leader(Stretch { start: 0, end: 5 }) == 4
   expect tally.standings.leader(Stretch { start: 0, end: 4 }) == 1
   expect tally.standings.after(2) == 4
@@ -78,7 +78,7 @@ data Quote { venue: Text, note: Str, price: F64 }
 test "items can be of the caller's own type, even one that borrows" {
   var tally = Tally<Quote>.new(:ties_count)
   for (venue, price) in [("north", 2.5), ("south", 1.0), ("east", 2.5)] {
-    tally.add(Quote { venue, note: venue, price }, (a, b) => greater(a.price, b.price))
+    _ = tally.add(Quote { venue, note: venue, price }, (a, b) => greater(a.price, b.price))
   }
 
   expect tally.standings.unbeaten().map(at => tally.items[at].venue) == ["east"]
@@ -96,7 +96,7 @@ test "a tally makes at most three comparisons for each item" (
   }, ties)
 
   for level in feed {
-    tally.add(level, (a, b) => {
+    _ = tally.add(level, (a, b) => {
       comparisons += 1
       a > b
     })
@@ -111,7 +111,7 @@ test "a comparison that changes its mind gets no more calls, and the answers of 
   for answers in 0..(1 << 12) by 2 {
     var tally = Tally<Int>.new(ties), comparisons = 0
     for _ in 0..4 {
-      tally.add(0, (_, _) => next_answer(answers, edit comparisons))
+      _ = tally.add(0, (_, _) => next_answer(answers, edit comparisons))
     }
 
     expect comparisons <= 12
