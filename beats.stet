@@ -30,7 +30,7 @@ pub type Standings {
   shortcuts: List<Link>,
 } where reigns.size == size and territories.size == size and shortcuts.size == size
   claim are_extents(@reigns, @territories, @size)
-  claim go_down_the_stack(@shortcuts, @territories) and are_balanced(@shortcuts, @territories)
+  claim are_shortcuts(@shortcuts, @territories)
 
 // Finds every item's neighbors in one pass. is_better(a, b) says whether a is strictly better than
 // b, and two items tie if neither is better. It has to be an order that a sort would accept, so
@@ -125,37 +125,40 @@ fn place<T>(
 
   claim reigns.size == at + 1 and territories.size == at + 1
   claim are_extents(reigns, territories, at + 1)
+  claim carry_on(territories, old territories)
   claim if is_in_order {
     follow_the_order(items, is_better, ties, reigns, territories)
   }
 
-  var start = at
-  while start > 0 and compare(items[at], items[start - 1], is_better) {
+  earlier = items[..at]
+  var top = at - 1
+  while earlier.get(top) is some(rival) and compare(items[at], rival, is_better) {
     invariant compare.calls.size + stack_size(territories) <= stack_size(old territories)
-    invariant reigns.size == at and territories.size == at and start <= at
-    invariant are_extents(reigns, territories, at + 1) and are_ended_from(territories, start)
+    invariant reigns.size == at and territories.size == at
+    invariant are_extents(reigns, territories, at + 1) and are_ended_from(territories, top + 1)
+    invariant carry_on(territories, old territories)
+    invariant every below in 0..top + 1 { reigns[below].end != at }
     invariant if is_in_order {
       follow_the_order(items, is_better, ties, reigns, territories)
     }
 
     invariant if is_in_order {
-      every passed in start..at { is_better(items[at], items[passed]) }
+      every passed in top + 1..at { is_better(items[at], items[passed]) }
     }
 
-    top = start - 1
     reigns[top].end = min(reigns[top].end, at)  // A tie may have ended it already.
     territories[top].end = at
-    start = territories[top].start
+    top = territories[top].start - 1
   }
 
-  reigns.push(Stretch { start, end: no_end })
-  territories.push(Stretch { start, end: no_end })
+  reigns.push(Stretch { start: top + 1, end: no_end })
+  territories.push(Stretch { start: top + 1, end: no_end })
 
   // If the top isn't better than this item either, then they tie.
-  if start > 0 and not compare(items[start - 1], items[at], is_better) {
+  if earlier.get(top) is some(rival) and not compare(rival, items[at], is_better) {
     match ties {
-      :ties_count => reigns[start - 1].end = at
-      :ties_ignored => reigns[at].start = reigns[start - 1].start
+      :ties_count => reigns[top].end = at
+      :ties_ignored => reigns[at].start = reigns[top].start
     }
   }
 }
@@ -167,15 +170,14 @@ fn find_shortcuts(territories: [Stretch]) -> List<Link> {
   proved require surround_their_items(territories, territories.size) and are_stacked(territories)
 
   claim result.size == territories.size
-  claim go_down_the_stack(result, territories) and are_balanced(result, territories)
+  claim are_shortcuts(result, territories)
 
   var shortcuts = List<Link>.filled(territories.size, -1)
-  for at, territory in territories {
+  for at in 0..territories.size {
     invariant shortcuts.size == territories.size
-    invariant go_down_the_stack(shortcuts[..at], territories)
-    invariant are_balanced(shortcuts[..at], territories)
+    invariant are_shortcuts(shortcuts[..at], territories)
 
-    set_shortcut(edit shortcuts, at, territory.start - 1)
+    set_shortcut(edit shortcuts, at, territories)
   }
 
   shortcuts
@@ -185,8 +187,14 @@ fn find_shortcuts(territories: [Stretch]) -> List<Link> {
 // as well, unless the second is at least twice as long as the first. In a falling list their
 // lengths are 1, 3, 7, 15 and so on. These are skew-binary jump pointers, but measured in
 // positions, so no depths are stored. They point backward, so later items never change them.
-fn set_shortcut(edit shortcuts: [Link], at: Size, below: Link) {
-  require at < shortcuts.size
+fn set_shortcut(edit shortcuts: [Link], at: Size, territories: [Stretch]) {
+  require at < shortcuts.size, shortcuts.size == territories.size
+  proved require surround_their_items(territories, territories.size) and are_stacked(territories)
+  proved require are_shortcuts(shortcuts[..at], territories)
+
+  claim are_shortcuts(shortcuts[..at + 1], territories)
+
+  below = territories[at].start - 1
 
   // Choosing a value and storing it once makes a scan of a falling list a third slower.
   shortcuts[at] = below
@@ -212,8 +220,9 @@ fn Standings.extend<T>(edit self, items: [T], is_better: fn(T, T) -> Bool, ties:
   if at == 0 { refuse_unless_strict(items[at], is_better) }
 
   place(items, at, is_better, ties, edit @reigns, edit @territories)
+  proof shortcuts_last(@shortcuts, old @territories, @territories)
   @shortcuts.push(-1)
-  set_shortcut(edit @shortcuts, at, @territories[at].start - 1)
+  set_shortcut(edit @shortcuts, at, @territories)
   @size = items.size
 }
 
@@ -350,6 +359,8 @@ pub fn Standings.unbeaten(self) -> List<Size> {
 // going by reigns would credit a tied stretch twice or not at all.
 pub fn Standings.territory(self, at: Size) -> Stretch {
   require at < @size
+
+  claim result.start <= at < result.end <= @size
 
   @territories[at].cut_at(@size)
 }

@@ -97,6 +97,14 @@ fn Standings.reigns_ended_by(self, later: Size) -> List<Size> {
 
   var ended = List<Size>(), start = later
   while start > 0 and start >= @territories[later].start {
+    invariant start <= later and (start == 0 or @territories[start - 1].end >= later)
+    invariant every at in ended { start <= at < later and @reigns[at].end == later }
+    invariant every at in start..later {
+      if @reigns[at].end == later { ended.has(at) }
+    }
+
+    invariant every next in 1..ended.size { ended[next - 1] > ended[next] }
+
     top = start - 1
     if @reigns[top].end == later { ended.push(top) }
     start = @territories[top].start

@@ -10,7 +10,7 @@ proof fn reigns_are_enough(
   stretch: Stretch,
   height: Int,
 ) {
-  require reigns.size == bars.size
+  require reigns.size == bars.size, every reign in reigns { reign.end <= bars.size }
   require reach_back(bars, is_lower, :ties_ignored, reigns)
   require reach_forward(bars, is_lower, :ties_ignored, reigns)
   require area >= 0,
@@ -37,7 +37,7 @@ proof fn reigns_settle_ties(
   stretch: Stretch,
   height: Int,
 ) {
-  require reigns.size == bars.size
+  require reigns.size == bars.size, every reign in reigns { reign.end <= bars.size }
   require reach_back(bars, is_lower, :ties_ignored, reigns)
   require reach_forward(bars, is_lower, :ties_ignored, reigns)
   require largest is none or area_of(largest) > 0

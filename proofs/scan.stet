@@ -10,7 +10,7 @@ spec fn are_extents(reigns: [Stretch], territories: [Stretch], size: Int) -> Boo
     and never_overlap(territories)
     and leave_no_gap(territories)
     and are_stacked(territories)
-    and every at, reign in reigns { reign.end <= territories[at].end }
+    and end_on_the_stack(reigns, territories)
 }
 
 // Each stretch includes its own item, and if it has been ended, it was by one of this many items.
@@ -45,6 +45,14 @@ spec fn are_stacked(territories: [Stretch]) -> Bool {
   }
 }
 
+// A reign ends no later than its territory, and only an item that got down to it can end it.
+spec fn end_on_the_stack(reigns: [Stretch], territories: [Stretch]) -> Bool {
+  reigns.size == territories.size and every at, reign in reigns {
+    reign.end <= territories[at].end
+      and if reign.end < territories.size { territories[reign.end].start <= at + 1 }
+  }
+}
+
 // The item that's being placed has cleared the stack from `start` on, and has gone no further.
 spec fn are_ended_from(territories: [Stretch], start: Int) -> Bool {
   next = territories.size
@@ -52,6 +60,15 @@ spec fn are_ended_from(territories: [Stretch], start: Int) -> Bool {
     and (start == 0 or territories[start - 1].end == no_end)
     and (every at in start..next { territories[at].end <= next })
     and every territory in territories { territory.end != next or start <= territory.start }
+}
+
+// All that the next item does to the earlier territories is to end some that were open.
+spec fn carry_on(territories: [Stretch], earlier: [Stretch]) -> Bool {
+  earlier.size <= territories.size and every at, was in earlier {
+    territories[at].start == was.start
+      and (territories[at].end == was.end
+        or (was.end == no_end and territories[at].end == earlier.size))
+  }
 }
 
 spec fn stack_size(territories: [Stretch]) -> Int {

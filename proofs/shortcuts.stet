@@ -2,6 +2,10 @@
 
 part of beats
 
+spec fn are_shortcuts(shortcuts: [Link], territories: [Stretch]) -> Bool {
+  go_down_the_stack(shortcuts, territories) and are_balanced(shortcuts, territories)
+}
+
 // Each shortcut goes back past its item's territory, to an item whose own lasts at least as long.
 spec fn go_down_the_stack(shortcuts: [Link], territories: [Stretch]) -> Bool {
   shortcuts.size <= territories.size and every at, shortcut in shortcuts {
@@ -25,6 +29,15 @@ spec fn can_join(shortcuts: [Link], at: Int) -> Bool {
   0 <= at < shortcuts.size
     and 0 <= shortcuts[at] < at
     and shortcuts[at] - shortcuts[shortcuts[at]] < 2 * (at - shortcuts[at])
+}
+
+// A new item can't get down to where a shortcut leads without passing where it begins.
+proof fn shortcuts_last(shortcuts: [Link], earlier: [Stretch], territories: [Stretch]) {
+  require shortcuts.size == earlier.size, territories.size == earlier.size + 1
+  require are_shortcuts(shortcuts, earlier), surround_their_items(earlier, earlier.size)
+  require carry_on(territories, earlier), never_overlap(territories), leave_no_gap(territories)
+
+  claim are_shortcuts(shortcuts, territories)
 }
 
 // How many steps the late side of leader's search has left to take from here.
