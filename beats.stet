@@ -157,7 +157,7 @@ fn place<T>(
   // If the top isn't better than this item either, then they tie.
   if earlier.get(top) is some(rival) and not compare(rival, items[at], is_better) {
     match ties {
-      :ties_count => reigns[top].end = at
+      :ties_count => reigns[top].end = min(reigns[top].end, at)
       :ties_ignored => reigns[at].start = reigns[top].start
     }
   }

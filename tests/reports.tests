@@ -39,6 +39,14 @@ test "records in a row reach back into the history" {
   expect tally.add(4, lesser) == row(5, none, [4], PastRecord { at: 4, stood_for: 1 }, 3)
 }
 
+// A tolerance isn't a valid order, but it isn't refused. Here 1 ties with 0 and then with 2.
+test "a reign is ended only once, even if its item ties with two that don't tie" {
+  var tally = Tally.of([1], (a, b) => a > b + 1, :ties_count)
+  expect tally.add(0, (a, b) => a > b + 1).reigns_ended == [0]
+  expect tally.add(2, (a, b) => a > b + 1).reigns_ended == [1]
+  expect tally.standings.after(0) == 1
+}
+
 fn does_beat(level: Int, other: Int, ties: Ties) -> Bool {
   level > other or (level == other and ties is :ties_count)
 }
