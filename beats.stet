@@ -125,7 +125,7 @@ fn place<T>(
 
   claim reigns.size == at + 1 and territories.size == at + 1
   claim are_extents(reigns, territories, at + 1)
-  claim carry_on(territories, old territories)
+  claim carry_on(reigns, old reigns) and carry_on(territories, old territories)
   claim if is_in_order {
     follow_the_order(items, is_better, ties, reigns, territories)
   }
@@ -136,7 +136,7 @@ fn place<T>(
     invariant compare.calls.size + stack_size(territories) <= stack_size(old territories)
     invariant reigns.size == at and territories.size == at
     invariant are_extents(reigns, territories, at + 1) and are_ended_from(territories, top + 1)
-    invariant carry_on(territories, old territories)
+    invariant carry_on(reigns, old reigns) and carry_on(territories, old territories)
     invariant every below in 0..top + 1 { reigns[below].end != at }
     invariant if is_in_order {
       follow_the_order(items, is_better, ties, reigns, territories)
@@ -210,6 +210,7 @@ fn Standings.extend<T>(edit self, items: [T], is_better: fn(T, T) -> Bool, ties:
   require items.size == @size + 1
 
   claim @size == items.size
+  claim @only_end_reigns_of(old self)
   claim compare.calls.size + @comparisons_saved() <= (old self).comparisons_saved() + 3
   claim if is_strict_weak_order(items, is_better)
       and (old self).are_right_for(items, is_better, ties) {
@@ -425,6 +426,13 @@ pub spec fn Standings.are_right_for<T: Exact>(
   ties: Ties,
 ) -> Bool {
   follow_the_order(items, is_better, ties, @reigns, @territories)
+}
+
+// An item keeps its later neighbor for good, and one that had none can only gain the next item.
+pub spec fn Standings.only_end_reigns_of(self, earlier: Standings) -> Bool {
+  earlier.size < @size and every at in 0..earlier.size {
+    @after(at) == earlier.after(at) or (earlier.after(at) is none and @after(at) == earlier.size)
+  }
 }
 
 // Each item saves one of its three comparisons for the later item that betters it.

@@ -12,7 +12,7 @@ pub type Tally<T> {
   // The latest run of records, which is empty only if the tally is.
   streak: Stretch,
 } where standings.size == items.size
-  claim is_latest_streak(@standings, @streak)
+  claim is_latest_streak(@standings, @streak, @standings.size)
 
 // What an addition did.
 pub data Report {
@@ -47,6 +47,7 @@ pub fn Tally.of(take history: List<T>, is_better: fn(T, T) -> Bool, ties: Ties) 
   claim identical(result.items, old history) and result.ties == ties
   claim compare.calls.size + result.standings.comparisons_saved() <= 3 * result.items.size
   claim result.is_right_under(is_better)
+  claim result.items.size == 0 or not is_better(result.items[0], result.items[0])
 
   standings = scan(history, is_better, ties)
   streak = standings.record_streaks().last() else no_streak
@@ -61,28 +62,40 @@ pub fn Tally.add(edit self, take item: T, is_better: fn(T, T) -> Bool) -> Report
   claim compare.calls.size + @standings.comparisons_saved()
     <= (old @standings).comparisons_saved() + 3
   claim if (old self).is_right_under(is_better) { @is_right_under(is_better) }
+  claim if @items.size == 1 { not is_better(@items[0], @items[0]) }
   claim result.at == (old @items).size and result.agrees_with(@standings)
+  claim @standings.only_end_reigns_of(old @standings)
 
-  at = @items.size
   @items.push(item)
   @standings.extend(@items, is_better, @ties)
+  @standings.report_on_latest(edit @streak)
+}
 
+// `streak` is the latest run of records before this item, and is brought up to date.
+fn Standings.report_on_latest(self, edit streak: Stretch) -> Report {
+  proved require @size > 0 and is_latest_streak(self, streak, @size - 1)
+
+  claim result.at == @size - 1 and result.agrees_with(self)
+  claim is_latest_streak(self, streak, @size)
+
+  at = @size - 1
   var report = Report {
     at,
-    beaten_by: @standings.before(at),
-    reigns_ended: @standings.reigns_ended_by(at),
+    beaten_by: @before(at),
+    reigns_ended: @reigns_ended_by(at),
     record_before: none,
     records_in_a_row: 0,
   }
 
-  if @standings.is_record(at) {
-    previous = @streak.end - 1
+  if @is_record(at) {
+    previous = streak.end - 1
     if previous >= 0 {
       report.record_before = PastRecord { at: previous, stood_for: at - previous }
     }
 
-    @streak = Stretch { start: if @streak.end == at { @streak.start } else { at }, end: at + 1 }
-    report.records_in_a_row = @streak.end - @streak.start
+    if streak.end < at { streak.start = at }
+    streak.end = at + 1
+    report.records_in_a_row = streak.end - streak.start
   }
 
   report
@@ -155,9 +168,10 @@ pub spec fn Standings.are_ended_by(self, ended: [Size], later: Size) -> Bool {
     and every next in 1..ended.size { ended[next - 1] < ended[next] }
 }
 
-spec fn is_latest_streak(standings: Standings, streak: Stretch) -> Bool {
-  if standings.size == 0 { return streak == no_streak }
-  streak.start < streak.end <= standings.size
+// This is the last run of records among the first `size` items.
+spec fn is_latest_streak(standings: Standings, streak: Stretch, size: Int) -> Bool {
+  if size == 0 { return streak == no_streak }
+  streak.start < streak.end <= size <= standings.size
     and (streak.start == 0 or not standings.is_record(streak.start - 1))
-    and every at in streak.start..standings.size { standings.is_record(at) == (at < streak.end) }
+    and every at in streak.start..size { standings.is_record(at) == (at < streak.end) }
 }

@@ -62,12 +62,12 @@ spec fn are_ended_from(territories: [Stretch], start: Int) -> Bool {
     and every territory in territories { territory.end != next or start <= territory.start }
 }
 
-// All that the next item does to the earlier territories is to end some that were open.
-spec fn carry_on(territories: [Stretch], earlier: [Stretch]) -> Bool {
-  earlier.size <= territories.size and every at, was in earlier {
-    territories[at].start == was.start
-      and (territories[at].end == was.end
-        or (was.end == no_end and territories[at].end == earlier.size))
+// All that the next item does to the earlier stretches is to end some that were open.
+spec fn carry_on(stretches: [Stretch], earlier: [Stretch]) -> Bool {
+  earlier.size <= stretches.size and every at, was in earlier {
+    stretches[at].start == was.start
+      and (stretches[at].end == was.end
+        or (was.end == no_end and stretches[at].end == earlier.size))
   }
 }
 
@@ -120,4 +120,23 @@ spec fn reach_forward<T: Exact>(
         not does_beat(items[between], items[at], is_better, ties)
       }
   }
+}
+
+// The items settle the reigns and the territories, and those settle the shortcuts.
+internal proof fn only_one_is_right<T: Exact>(
+  a: Standings,
+  b: Standings,
+  items: [T],
+  is_better: fn(T, T) -> Bool,
+  ties: Ties,
+) {
+  require a.size == items.size, a.are_right_for(items, is_better, ties)
+  require b.size == items.size, b.are_right_for(items, is_better, ties)
+
+  claim identical(a, b)
+
+  prove every at in 0..a.size { a.reigns[at] == b.reigns[at] }
+  prove every at in 0..a.size { a.territories[at] == b.territories[at] }
+
+  shortcuts_agree(a, b, a.size)
 }

@@ -40,6 +40,15 @@ proof fn shortcuts_last(shortcuts: [Link], earlier: [Stretch], territories: [Str
   claim are_shortcuts(shortcuts, territories)
 }
 
+proof fn shortcuts_agree(a: Standings, b: Standings, end: Size) {
+  require a.territories == b.territories, end <= a.size
+  decreases end
+
+  claim every at in 0..end { a.shortcuts[at] == b.shortcuts[at] }
+
+  if end > 0 { shortcuts_agree(a, b, end - 1) }
+}
+
 // How many steps the late side of leader's search has left to take from here.
 spec fn Standings.steps(self, at: Size, start: Size) -> Int {
   require start <= at < @size

@@ -1,5 +1,5 @@
-// A program that mustn't panic can scan with a valid order. `stet prove` fails here if it can't
-// rule out scan's refusal.
+// A program that mustn't panic can scan or tally with a valid order. `stet prove` fails here if it
+// can't rule out the refusal.
 import beats
 
 must not panic
@@ -8,5 +8,13 @@ fn main() -> u8 {
   sizes = Env.args().map(arg => arg.size)
   longest = beats.scan(sizes, beats.greater, :ties_count)
   shortest = beats.scan(sizes, (a, b) => a < b, :ties_ignored)
+  var fresh = beats.Tally<Size>.new(:ties_count)
+  var resumed = beats.Tally.of(sizes, (a, b) => a < b, :ties_ignored)
+  for size in sizes {
+    _ = fresh.add(size, beats.greater)
+    _ = resumed.add(size, (a, b) => a < b)
+  }
+
+  if fresh.snapshot().size != sizes.size or resumed.standings.size != 2 * sizes.size { return 1 }
   if longest.size == shortest.size { 0 } else { 1 }
 }
