@@ -132,7 +132,10 @@ fn place<T>(
 
   earlier = items[..at]
   var top = at - 1
-  while earlier.get(top) is some(rival) and compare(items[at], rival, is_better) {
+
+  // This is a `for` so that a caller under `must terminate` can see that it ends, without claims.
+  for taken in 0..at {
+    invariant top < at - taken
     invariant compare.calls.size + stack_size(territories) <= stack_size(old territories)
     invariant reigns.size == at and territories.size == at
     invariant are_extents(reigns, territories, at + 1) and are_ended_from(territories, top + 1)
@@ -146,6 +149,8 @@ fn place<T>(
       every passed in top + 1..at { is_better(items[at], items[passed]) }
     }
 
+    rival = earlier.get(top) else break
+    if not compare(items[at], rival, is_better) { break }
     reigns[top].end = min(reigns[top].end, at)  // A tie may have ended it already.
     territories[top].end = at
     top = territories[top].start - 1

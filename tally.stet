@@ -11,7 +11,7 @@ pub type Tally<T> {
   pub readonly standings: Standings,
   // The latest run of records, which is empty only if the tally is.
   streak: Stretch,
-} where standings.size == items.size
+} where standings.size == items.size and streak.start <= streak.end <= items.size
   claim is_latest_streak(@standings, @streak, @standings.size)
 
 // What an addition did.
@@ -73,9 +73,11 @@ pub fn Tally.add(edit self, take item: T, is_better: fn(T, T) -> Bool) -> Report
 
 // `streak` is the latest run of records before this item, and is brought up to date.
 fn Standings.report_on_latest(self, edit streak: Stretch) -> Report {
-  proved require @size > 0 and is_latest_streak(self, streak, @size - 1)
+  require streak.start <= streak.end < @size
+  proved require is_latest_streak(self, streak, @size - 1)
 
   claim result.at == @size - 1 and result.agrees_with(self)
+  claim streak.start <= streak.end <= @size
   claim is_latest_streak(self, streak, @size)
 
   at = @size - 1
@@ -108,19 +110,20 @@ fn Standings.reigns_ended_by(self, later: Size) -> List<Size> {
 
   claim @are_ended_by(result, later)
 
-  var ended = List<Size>(), start = later
-  while start > 0 and start >= @territories[later].start {
-    invariant start <= later and (start == 0 or @territories[start - 1].end >= later)
-    invariant every at in ended { start <= at < later and @reigns[at].end == later }
-    invariant every at in start..later {
+  var ended = List<Size>(), top = later - 1
+  for taken in 0..later {
+    invariant -1 <= top < later - taken and (top == -1 or @territories[top].end >= later)
+    invariant every at in ended { top < at < later and @reigns[at].end == later }
+    invariant every at in top + 1..later {
       if @reigns[at].end == later { ended.has(at) }
     }
 
     invariant every next in 1..ended.size { ended[next - 1] > ended[next] }
 
-    top = start - 1
-    if @reigns[top].end == later { ended.push(top) }
-    start = @territories[top].start
+    reign = @reigns.get(top) else break
+    if top < @territories[later].start - 1 { break }
+    if reign.end == later { ended.push(top) }
+    top = @territories[top].start - 1
   }
 
   ended.reverse()

@@ -1,8 +1,9 @@
 // A program that mustn't panic can scan or tally with a valid order. `stet prove` fails here if it
-// can't rule out the refusal.
+// can't rule out the refusal, or show that their loops end.
 import beats
 
 must not panic
+must terminate
 
 fn main() -> u8 {
   sizes = Env.args().map(arg => arg.size)
