@@ -1,5 +1,5 @@
 # beats
-A Stet package that finds, for each item in a list, the nearest one on either side that beats it: "the warmest since March", or how long a price took to be topped. One pass also gives the records, the stretch that each item dominates, and the largest rectangle under a row of bars.
+A Stet package that finds, for each item in a list, the nearest one on either side that beats it: "the warmest since March", or how long a price took to be topped. One pass also gives the records, the stretch that each item dominates, and the largest rectangle under a row of bars. A tally gives the same answers for items that arrive one at a time.
 
 Add it to your project with `stet add PATH_TO_THIS_FOLDER local/beats`.
 
@@ -47,6 +47,48 @@ Items are named by their positions. A `Stretch` includes its `start` and not its
 
 One thing can still take quadratic time. `greater` and `lesser` look through every float in both items on each call, in case one is a NaN. If your items are lists of floats, and a few are far longer than the rest, check for NaNs once yourself, and compare with a plain `>` or `<`.
 
+## A live feed
+A `Tally` takes items one at a time, and reports what each one beat.
+
+```stet
+import local/beats { Stretch, Tally }
+
+test "a live feed" {
+  var tally = Tally.of([30, 50, 20], beats.greater, :ties_ignored)
+  morning = tally.snapshot()
+
+  var news = List<Text>()
+  for price in [40, 10, 60] {
+    report = tally.add(price, beats.greater)
+    for topped in report.reigns_ended { news.push("{price} tops {tally.items[topped]}") }
+    if report.record_before is some(record) { news.push("a record, after {record.stood_for}") }
+
+    last_three = Stretch { start: max(0, report.at - 2), end: report.at + 1 }
+    news.push("rolling high {tally.items[tally.standings.leader(last_three)]}")
+  }
+
+  expect news[..3] == ["40 tops 20", "rolling high 50", "rolling high 40"]
+  expect news[3..6] == ["60 tops 50", "60 tops 40", "60 tops 10"]
+  expect news[6..] == ["a record, after 4", "rolling high 60"]
+  expect tally.standings.unbeaten() == [5]
+  expect morning.unbeaten() == [1, 2]
+}
+```
+
+Start with `Tally<Int>.new(ties)`, for any type of item, or with `Tally.of(history, is_better, ties)`, which is the same as adding the history in order. **Give every `add` the same comparison.** Nothing checks that you do. A tally refuses `>=` as a scan does, when its first item arrives, and an empty one calls no comparison.
+
+| In the `Report` that `add` returns | What it says |
+|-|-|
+| `at` | The new item's position. |
+| `beaten_by` | The nearest earlier item that beats it, or none if it's a record. |
+| `reigns_ended` | The items whose later neighbor it is, earliest first. If ties count, one may equal it. |
+| `record_before` | The previous record's position `at`, and how many positions it `stood_for`. It's none for the first item, and for one that isn't a record. |
+| `records_in_a_row` | How many records in a row end with it, which is 0 if it isn't one. |
+
+`tally.standings` is the `Standings` of all the items so far, so ask it anything in the table further up, within the same bounds on time. Asking copies nothing, and never calls the comparison. `tally.snapshot()` is a copy of it that later additions don't change, and takes time in proportion to the items so far.
+
+Adding n items takes time in proportion to n in all, though one addition may be slow. A million Ints take about 0.03 s, with a rolling high after each. A tally keeps every item, in `tally.items`, as well as the 40 bytes that a scan holds for each, and its lists keep spare room to grow.
+
 ## The largest block
 `largest_block(bars)` returns a `Block` with its `left` edge, `width`, `height`, `area()` and the stretch of `bars` that it spans, or none if the profile has no area. Of equally large blocks it picks the leftmost, and then the tallest.
 
@@ -57,12 +99,17 @@ For any valid order, and both rules for ties:
 - A neighbor beats its item, and nothing between them does. An item has no neighbor on a side exactly when nothing there beats it. Its reign is all that lies between its neighbors.
 - The records are exactly the items that nothing earlier beats, in order, and the streaks are exactly their unbroken runs.
 - A stretch's leader is the earliest of its best items.
+- After every addition, a tally's standings are identical to those from a scan of all its items, whether or not it began with a history. So every question gets the same answer. A snapshot is identical to the standings when it's taken.
 
 Even if the comparison isn't a valid order:
 - Every stretch is credited to exactly one of its items. `leader` finds it in at most 6 log₂ n + 12 steps, where n is the list's length, and a step is one move inward from each end of the stretch.
 - `stretches_led` is exactly the number of stretches that an item leads, and those numbers add up to n(n + 1)/2. Weighting any values by them gives the same total as adding up the value of every stretch's leader.
 - A scan of n items ends, and calls your comparison at most 3n times.
 - A scan is refused exactly when its first item is better than itself, so a valid order never is. It panics only for that, or if your comparison does.
+- The unbeaten items are exactly those with no later neighbor, in order.
+- An addition reports a reign as ended exactly when it's that item's later neighbor, earliest first. That stays true however many items follow, so none is missed or reported twice.
+- The rest of a report agrees with the tally's standings: the position, the earlier neighbor, the record before and how long it stood, and the records in a row.
+- Starting a tally and adding to it always end, and a tally of n items, counting its history, has called your comparison at most 3n times. It's refused exactly when its first item is better than itself, and panics only for that, or if your comparison does.
 
 Those proofs are checked for Int items under an arbitrary table of which beats which, standing in for any comparison that always gives a pair the same answer.
 
@@ -71,6 +118,6 @@ For any bars:
 - Its `bars` include any of width 0 at either of its ends.
 - There's no block only if no rectangle under the bars has any area, and `TooWide` is raised exactly when the total width doesn't fit. The call always ends, and never panics.
 
-**Only tested:** the running times, by making each call on two million Ints or bars, and about a million calls of `leader` on each of three trends, under time limits. The proofs count only a scan's comparisons and `leader`'s steps. A comparison that changes its answers is tried in every way on five items, and unless it's refused, still gets at most 3n calls and a leader for each stretch.
+**Only tested:** the running times, by making each call on two million Ints or bars, and about a million calls of `leader` on each of three trends and a hill, under time limits. So is the time that additions and their reports take, on four feeds of a million items, with questions after each item. The proofs count only comparisons and `leader`'s steps. A comparison that changes its answers is tried in every way on five items, and unless it's refused, still gets at most 3n calls and a leader for each stretch. A tally is tried likewise on four. That asking calls no comparison, and that a snapshot never changes, have no claims: `Standings` holds no comparison, and a snapshot is a separate value, which a test confirms.
 
-**Checked at run time:** that positions and stretches are in range, that a stretch given to `leader` isn't empty, that lengths aren't negative, that a scan's first item isn't better than itself, and that `greater` and `lesser` get no NaN. Tests try each of those on both sides of its limit. Nothing else checks that your own comparison is a valid order.
+**Checked at run time:** that positions and stretches are in range, that a stretch given to `leader` isn't empty, that lengths aren't negative, that the first item of a scan or a tally isn't better than itself, and that `greater` and `lesser` get no NaN. Tests try each of those on both sides of its limit. Nothing else checks that your own comparison is a valid order.
