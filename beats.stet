@@ -59,7 +59,9 @@ pub fn scan<T>(items: [T], is_better: fn(T, T) -> Bool, ties: Ties) -> Standings
     every at in 0..items.size { is_first_best(items, is_better, at, result.territory(at)) }
   }
 
+  // A tally that starts from a history relies on these.
   claim if is_order { result.are_right_for(items, is_better, ties) }
+  claim items.size == 0 or not is_better(items[0], items[0])
 
   if items.first() is some(first) { refuse_unless_strict(first, is_better) }
 
@@ -89,7 +91,8 @@ fn find_extents<T>(items: [T], is_better: fn(T, T) -> Bool, ties: Ties) -> Exten
   territories.reserve(items.size)
   for at in 0..items.size {
     invariant compare.calls.size + stack_size(territories) <= max(0, 3 * at - 1)
-    invariant reigns.size == at and territories.size == at and are_extents(reigns, territories, at)
+
+    // The answers are right for the items so far, which is why a tally can carry on from any point.
     invariant if is_order {
       follow_the_order(items, is_better, ties, reigns, territories)
     }
@@ -178,12 +181,7 @@ fn find_shortcuts(territories: [Stretch]) -> List<Link> {
   claim are_shortcuts(result, territories)
 
   var shortcuts = List<Link>.filled(territories.size, -1)
-  for at in 0..territories.size {
-    invariant shortcuts.size == territories.size
-    invariant are_shortcuts(shortcuts[..at], territories)
-
-    set_shortcut(edit shortcuts, at, territories)
-  }
+  for at in 0..territories.size { set_shortcut(edit shortcuts, at, territories) }
 
   shortcuts
 }

@@ -89,7 +89,7 @@ pub fn tally_by_any_comparison(
   claim never panics except [beats.refuse_unless_strict]
   claim terminates
   claim result.items == items and result.ties == ties
-  claim result.is_right_under((a, b) => better.has((a, b)))
+  claim result.is_right_under((a, b) => look_up(better, a, b))
 
   // It gives no answer if the first item is better than itself, however that arrives.
   claim items.size == 0 or not better.has((items[0], items[0]))
@@ -105,7 +105,7 @@ pub fn tally_by_any_comparison(
 
   for at in (history_size else 0)..items.size {
     invariant tally.items == items[..at] and tally.ties == ties
-    invariant tally.is_right_under((a, b) => better.has((a, b)))
+    invariant tally.is_right_under((a, b) => look_up(better, a, b))
     invariant at == 0 or not better.has((items[0], items[0]))
     invariant look_up.calls.size == beats.compare.calls.size
     invariant beats.compare.calls.size + tally.standings.comparisons_saved() <= 3 * at
@@ -172,6 +172,8 @@ pub fn report_on_a_feed(
   var reports = List<Report>()
   for done, item in feed {
     invariant reports.size == done and tally.items.size == (old tally).items.size + done
+
+    // An addition never makes an earlier report untrue.
     invariant every turn, report in reports {
       report.at == (old tally).items.size + turn
         and tally.standings.are_ended_by(report.reigns_ended, report.at)

@@ -50,8 +50,15 @@ pub fn Tally.of(take history: List<T>, is_better: fn(T, T) -> Bool, ties: Ties) 
   claim result.items.size == 0 or not is_better(result.items[0], result.items[0])
 
   standings = scan(history, is_better, ties)
-  streak = standings.record_streaks().last() else no_streak
+  streak = standings.latest_streak()
   Tally { items: history, ties, standings, streak }
+}
+
+fn Standings.latest_streak(self) -> Stretch {
+  claim result.start <= result.end <= @size
+  claim is_latest_streak(self, result, @size)
+
+  @record_streaks().last() else no_streak
 }
 
 // Gives an item the next position. It panics if this is the first item, and is better than itself.
@@ -118,6 +125,7 @@ fn Standings.reigns_ended_by(self, later: Size) -> List<Size> {
       if @reigns[at].end == later { ended.has(at) }
     }
 
+    // They're found latest first.
     invariant every next in 1..ended.size { ended[next - 1] > ended[next] }
 
     reign = @reigns.get(top) else break

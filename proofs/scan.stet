@@ -135,8 +135,5 @@ internal proof fn only_one_is_right<T: Exact>(
 
   claim identical(a, b)
 
-  prove every at in 0..a.size { a.reigns[at] == b.reigns[at] }
-  prove every at in 0..a.size { a.territories[at] == b.territories[at] }
-
   shortcuts_agree(a, b, a.size)
 }

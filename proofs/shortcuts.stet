@@ -90,7 +90,6 @@ proof fn steps_from_afar(standings: Standings, at: Size, start: Size) {
     steps_from_afar(standings, shortcut, start)
   } else {
     steps_within_a_shortcut(standings, at, start)
-    prove scale(at - shortcut) <= 2 * standings.size.bit_width() + 2
   }
 }
 
@@ -107,7 +106,6 @@ proof fn steps_within_a_shortcut(standings: Standings, at: Size, start: Size) {
   below = standings.territories[at].start - 1
   if below >= start {
     middle = standings.shortcuts[below]
-    prove standings.hops(middle) == standings.hops(at)
     if middle < start {
       steps_within_a_shortcut(standings, below, start)
     } else {
