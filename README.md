@@ -87,7 +87,7 @@ Start with `Tally<Int>.new(ties)`, for any type of item, or with `Tally.of(histo
 
 `tally.standings` is the `Standings` of all the items so far, so ask it anything in the table further up, within the same bounds on time. Asking copies nothing, and never calls the comparison. `tally.snapshot()` is a copy of it that later additions don't change, and takes time in proportion to the items so far.
 
-Adding n items takes time in proportion to n in all, though one addition may be slow. A million Ints take about 0.03 s, with a rolling high after each. A tally keeps every item, in `tally.items`, as well as the 40 bytes that a scan holds for each, and its lists keep spare room to grow.
+Adding n items takes time in proportion to n in all, though one addition may be slow. A million Ints take about 0.1 s, with a rolling high after each. A tally keeps every item, in `tally.items`, as well as the 40 bytes that a scan holds for each, and its lists keep spare room to grow.
 
 ## The largest block
 `largest_block(bars)` returns a `Block` with its `left` edge, `width`, `height`, `area()` and the stretch of `bars` that it spans, or none if the profile has no area. Of equally large blocks it picks the leftmost, and then the tallest.
