@@ -1,7 +1,11 @@
 # Notes
 
 ## Open questions about the spec
-None.
+**Should a gap that comes before the first real reading be a record?** The ticket "Let a reading be missing" says that a gap isn't one. Rule 4 says that an item is one if nothing before it beats it, and the ticket doesn't name that rule. They clash only at the start of a series, and there rule 4 is kept:
+- A gap at position 0 is a record. If ties are ignored, so is every other gap before the first real reading.
+- Those gaps count as any record does: in streaks, in a report's records in a row, and as the record before the first real reading.
+
+No comparison could change this, since it answers for "gap, 5" just as it does for "3, 5". To leave those gaps out, rule 4 would need an exception, and scans and tallies would have to be told which items are gaps.
 
 ## Rules that must always hold
 1. The neighbor that I'm given beats my item, and nothing between the two does.
@@ -20,9 +24,15 @@ None.
 14. A tally of n items, counting its history, has called my comparison at most 3n times, and adding them, with their reports, takes time in proportion to n in all.
 15. The unbeaten items of a scan or a tally are exactly those with no later neighbor, earliest first.
 16. A snapshot of a tally is an ordinary scan result, and later additions don't change it.
+17. Under the comparisons for readings that may be missing, each real reading has the same neighbors as it would with the gaps taken out, named by their true positions.
+18. Under those comparisons, a real reading is a record exactly when it would be one with the gaps taken out.
 
 ## Other rules
 - The refusal of a comparison says that it has to be strict, and that `:ties_count` is how to make ties count.
 - Finding leaders quickly may cost a scan up to 8 bytes an item, and about as much time again as finding the neighbors.
 - Starting a tally from a history is the same as adding its items in order, without the reports. So a report's record before, and its records in a row, reach back into the history.
 - A snapshot, and the list of unbeaten items, may take time in proportion to the items so far.
+- A gap keeps its position. Any real reading beats it, for highs and lows alike, and two gaps tie.
+- A gap that comes after a real reading is never a record, so it breaks a streak, and its report has 0 records in a row.
+- A stretch with any real reading in it is led by one. A stretch of nothing but gaps is led by its first gap, as rules 3 and 9 require.
+- A NaN isn't a gap, and is refused even beside a gap or alone.
