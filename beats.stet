@@ -259,6 +259,26 @@ pub fn lesser<T: Ordered>(a: T, b: T) -> Bool {
   a < b
 }
 
+// Like greater, for readings that may be missing. Any real reading beats a gap, and two gaps tie.
+// So a gap is only a record before the first real reading, where there may be nothing to beat it.
+// A NaN isn't a gap, and panics even beside one.
+pub fn greater_with_gaps<T: Ordered>(a: T?, b: T?) -> Bool {
+  require a == a and b == b
+
+  reading = a else return false
+  rival = b else return true
+  reading > rival
+}
+
+// The same, but the lesser reading wins. A gap still loses.
+pub fn lesser_with_gaps<T: Ordered>(a: T?, b: T?) -> Bool {
+  require a == a and b == b
+
+  reading = a else return false
+  rival = b else return true
+  reading < rival
+}
+
 // The position of the nearest earlier item that beats this one.
 pub fn Standings.before(self, at: Size) -> Size? {
   require at < @size

@@ -185,3 +185,34 @@ test "a tally refuses a NaN when it arrives" {
 
   expect was_refused == reading.is_nan()
 }
+
+test "the comparisons with gaps refuse a NaN on either side, and nothing else" {
+  readings: List<F64?> = [0.0 / 0.0, none, 1.0, F64.infinity(), -F64.infinity()]
+  a = each(0..5)
+  b = each(0..5)
+  has_nan = a == 0 or b == 0
+  expect does_panic(() => { _ = beats.greater_with_gaps(readings[a], readings[b]) }) == has_nan
+  expect does_panic(() => { _ = beats.lesser_with_gaps(readings[a], readings[b]) }) == has_nan
+}
+
+test "a NaN inside a tuple is refused beside a gap" {
+  reading = each(0.0 / 0.0, 1.0)
+  expect does_panic(() => { _ = beats.greater_with_gaps((2, reading), none) }) == reading.is_nan()
+  expect does_panic(() => { _ = beats.lesser_with_gaps(none, (2, reading)) }) == reading.is_nan()
+}
+
+test "a scan or a tally refuses a NaN among gaps, or alone" {
+  ties = each(Ties.all)
+  reading = each(0.0 / 0.0, 2.0)
+  series: List<F64?> = each([1.0, none, reading], [reading], [none, reading, none], [reading, none])
+  is_nan = reading.is_nan()
+  expect does_panic(() => { _ = beats.scan(series, beats.greater_with_gaps, ties) }) == is_nan
+  expect does_panic(() => { _ = beats.scan(series, beats.lesser_with_gaps, ties) }) == is_nan
+
+  was_refused = does_panic(() => {
+    var tally = Tally<F64?>.new(ties)
+    for item in series { _ = tally.add(item, beats.lesser_with_gaps) }
+  })
+
+  expect was_refused == is_nan
+}

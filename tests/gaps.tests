@@ -1,0 +1,145 @@
+import beats { PastRecord, Report, Standings, Stretch, Tally, Ties }
+import beats { greater_with_gaps, lesser_with_gaps }
+
+fn highs(readings: [Int?], ties: Ties) -> Standings {
+  beats.scan(readings, greater_with_gaps, ties)
+}
+
+fn lows(readings: [Int?], ties: Ties) -> Standings { beats.scan(readings, lesser_with_gaps, ties) }
+
+fn neighbors(standings: Standings, at: Size) -> (Size?, Size?) {
+  (standings.before(at), standings.after(at))
+}
+
+fn row(
+  at: Size,
+  beaten_by: Size?,
+  reigns_ended: [Size],
+  record_before: PastRecord?,
+  records_in_a_row: Size,
+) -> Report {
+  Report { at, beaten_by, reigns_ended, record_before, records_in_a_row }
+}
+
+test "a gap keeps its position, and a reign runs on through it" {
+  standings = highs([18, none, 15, none, none, 17, 21], each(Ties.all))
+  expect standings.size == 7
+  expect neighbors(standings, 2) == (0, 5)
+  expect neighbors(standings, 5) == (0, 6)
+  expect standings.reign(5) == Stretch { start: 1, end: 6 }
+  expect standings.records() == [0, 6]
+  expect standings.leader(Stretch { start: 1, end: 5 }) == 2
+}
+
+test "a gap loses among lows too" {
+  standings = lows([5, none, 3, 4, none, 2], each(Ties.all))
+  expect standings.records() == [0, 2, 5]
+  expect standings.after(0) == 2
+  expect neighbors(standings, 3) == (2, 5)
+  expect standings.leader(Stretch { start: 0, end: 2 }) == 0
+  expect standings.leader(Stretch { start: 1, end: 5 }) == 2
+}
+
+test "a gap breaks a streak" {
+  standings = highs([1, 2, none, 3, 4], each(Ties.all))
+  expect standings.records() == [0, 1, 3, 4]
+  expect standings.record_streaks() == [Stretch { start: 0, end: 2 }, Stretch { start: 3, end: 5 }]
+}
+
+test "two gaps tie" {
+  ties = each(Ties.all)
+  standings = highs([4, none, none, 1], ties)
+  expect neighbors(standings, 1) == (0, if ties is :ties_count { 2 } else { 3 })
+  expect neighbors(standings, 2) == (if ties is :ties_count { 1 } else { 0 }, 3)
+  expect standings.before(3) == 0
+  expect standings.unbeaten() == [0, 3]
+}
+
+test "a tally reports on gaps, and counts them in how long a record stood" {
+  var tally = Tally<Int?>.of([9, 7], lesser_with_gaps, :ties_count)
+  expect tally.add(none, lesser_with_gaps) == row(2, 1, [], none, 0)
+  expect tally.add(8, lesser_with_gaps) == row(3, 1, [2], none, 0)
+  expect tally.add(none, lesser_with_gaps) == row(4, 3, [], none, 0)
+  expect tally.add(6, lesser_with_gaps)
+    == row(5, none, [1, 3, 4], PastRecord { at: 1, stood_for: 4 }, 1)
+}
+
+test "the worst real value isn't taken for a gap" {
+  ties = each(Ties.all)
+  coldest: List<F64?> = [0.0, none, -F64.infinity(), none]
+  hottest: List<F64?> = [0.0, none, F64.infinity(), none]
+  for standings in [
+    beats.scan(coldest, greater_with_gaps, ties),
+    beats.scan(hottest, lesser_with_gaps, ties),
+    highs([0, none, Int.min_value(), none], ties),
+    lows([0, none, Int.max_value(), none], ties),
+  ] {
+    expect neighbors(standings, 2) == (0, none)
+    expect standings.leader(Stretch { start: 1, end: 4 }) == 2
+  }
+}
+
+test "a stretch of nothing but gaps is led by its first" {
+  expect highs([4, none, none, 1], each(Ties.all)).leader(Stretch { start: 1, end: 3 }) == 1
+  expect lows([none, none], each(Ties.all)).leader(Stretch { start: 0, end: 2 }) == 0
+}
+
+// This test and the next follow rule 4 in NOTES.md, whose open question is about these series.
+test "a gap before the first real reading is a record if nothing before it beats it" {
+  expect highs([none, none, 3, none, 4], :ties_count).records() == [0, 2, 4]
+  expect highs([none, none, 3, none, 4], :ties_ignored).records() == [0, 1, 2, 4]
+  expect lows([none], each(Ties.all)).records() == [0]
+}
+
+test "a tally counts an opening gap as it does any other record" {
+  var tally = Tally<Int?>.new(each(Ties.all))
+  expect tally.add(none, greater_with_gaps) == row(0, none, [], none, 1)
+  expect tally.add(3, greater_with_gaps) == row(1, none, [0], PastRecord { at: 0, stood_for: 1 }, 2)
+  expect tally.add(none, greater_with_gaps) == row(2, 1, [], none, 0)
+}
+
+type Usd = Decimal(2)
+
+data Version { major: Int, minor: Int }
+Version is Ordered
+
+fn expect_to_rank<T: Ordered + Copy>(low: T, high: T) {
+  expect beats.greater(high, low)
+
+  readings: List<T?> = [low, none, high, none, low]
+  expect beats.scan(readings, greater_with_gaps, :ties_ignored).records() == [0, 2]
+  expect beats.scan(readings, lesser_with_gaps, :ties_ignored).records() == [0, 4]
+}
+
+test "a reading can be of any type that greater and lesser take" {
+  expect_to_rank<u8>(0, 255)
+  expect_to_rank<F32>(-1.5, 2.5)
+  expect_to_rank<Usd>(0.99, 1.00)
+  expect_to_rank<Text>("", "fig")
+  expect_to_rank<Str>("fig", "plum")
+  expect_to_rank<List<F64>>([], [0.5])
+  expect_to_rank(false, true)
+  expect_to_rank(1s, 1m)
+  expect_to_rank((1, 9.0), (2, 0.0))
+  expect_to_rank(Version { major: 1, minor: 9 }, Version { major: 2, minor: 0 })
+}
+
+data Day { low: F64?, grade: Text? }
+
+test "the reading can be a field of the caller's own type" {
+  ties = each(Ties.all)
+  days = [
+    Day { low: 2.5, grade: "b" },
+    Day { low: none, grade: "c" },
+    Day { low: 1.0, grade: none },
+  ]
+
+  expect beats.scan(days, (a, b) => lesser_with_gaps(a.low, b.low), ties).records() == [0, 2]
+
+  var tally = Tally<Day>.new(ties)
+  for day in days {
+    _ = tally.add(day, (a, b) => greater_with_gaps(a.grade, b.grade))
+  }
+
+  expect tally.standings.records() == [0, 1]
+}
