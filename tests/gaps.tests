@@ -143,3 +143,82 @@ test "the reading can be a field of the caller's own type" {
 
   expect tally.standings.records() == [0, 1]
 }
+
+// There are few levels, so that generated lists are full of ties.
+type Level = Int where -2 <= it <= 2
+
+type Goal = high | low
+
+fn is_better(a: Int?, b: Int?, goal: Goal) -> Bool {
+  if goal is :high { greater_with_gaps(a, b) } else { lesser_with_gaps(a, b) }
+}
+
+// The slow model: scan the real readings alone, and put the positions back.
+fn expect_to_pass_over_gaps(standings: Standings, readings: [Int?], goal: Goal, ties: Ties) {
+  var real = List<Int>(), positions = List<Size>()
+  for at, reading in readings {
+    if reading is some(level) {
+      real.push(level)
+      positions.push(at)
+    }
+  }
+
+  plain = beats.scan(real, (a, b) => if goal is :high { a > b } else { a < b }, ties)
+  expect standings.size == readings.size
+  for rank, at in positions {
+    expect standings.before(at) == plain.before(rank).map(found => positions[found])
+    expect standings.after(at) == plain.after(rank).map(found => positions[found])
+    expect standings.is_record(at) == plain.is_record(rank)
+  }
+
+  for start in 0..readings.size {
+    first = positions.count(at => at < start)
+    for end in start + 1..=readings.size {
+      real_ones = Stretch { start: first, end: positions.count(at => at < end) }
+      leader = if real_ones.end > first { positions[plain.leader(real_ones)] } else { start }
+      expect standings.leader(Stretch { start, end }) == leader
+    }
+  }
+}
+
+// A gap is beaten by the nearest real reading, or by any item at all if ties count.
+fn expect_gaps_to_lose(standings: Standings, readings: [Int?], ties: Ties) {
+  beats_a_gap = readings.map(reading => reading is not none or ties is :ties_count)
+  for at, reading in readings {
+    if reading is not none { continue }
+    before = beats_a_gap[..at].find_last_where(does => does)
+    after = beats_a_gap[at + 1..].find_where(does => does).map(offset => at + 1 + offset)
+    expect neighbors(standings, at) == (before, after)
+    expect standings.is_record(at) == (before is none)
+  }
+}
+
+fn expect_plain_answers(readings: [Int?], goal: Goal, ties: Ties) {
+  var tally = Tally<Int?>.new(ties)
+  for at, reading in readings {
+    report = tally.add(reading, (a, b) => is_better(a, b, goal))
+    if reading is none and readings[..at].any(earlier => earlier is not none) {
+      expect report.records_in_a_row == 0 and report.record_before is none
+    }
+  }
+
+  for standings in [beats.scan(readings, (a, b) => is_better(a, b, goal), ties), tally.standings] {
+    expect_to_pass_over_gaps(standings, readings, goal, ties)
+    expect_gaps_to_lose(standings, readings, ties)
+  }
+}
+
+test "gaps change nothing for the real readings, in every short series of three levels" {
+  goal = each(Goal.all)
+  ties = each(Ties.all)
+  choices: List<Int?> = [none, -1, 0, 1]
+  for size in 0..=6 {
+    for code in 0..4.pow(size) {
+      expect_plain_answers(List.filled_by(size, at => choices[code / 4.pow(at) % 4]), goal, ties)
+    }
+  }
+}
+
+test "gaps change nothing for the real readings" (readings: List<Level?>, goal: Goal, ties: Ties) {
+  expect_plain_answers(readings.map(reading => reading.map(level => Int(level))), goal, ties)
+}

@@ -1,0 +1,59 @@
+// Scans and tallies millions of readings with gaps. Each series takes about a second at most, and
+// would take minutes if an item searched through the gaps, or a comparison copied a reading.
+import beats { Stretch, Tally, Ties, greater_with_gaps, lesser_with_gaps }
+import tasks
+
+const size = 2_000_000
+
+fn main() {
+  limits = tasks.Limits { cpu: :total(10s) }
+  for ties in Ties.all {
+    tasks.isolated(limits: limits, () => try_one_long_outage(ties))
+    tasks.isolated(limits: limits, () => try_weekdays(ties))
+    tasks.isolated(limits: limits, () => try_a_long_text(ties))
+  }
+}
+
+fn confirm(holds: Bool, what: Str) {
+  if not holds { panic("wrong on a series with gaps: {what}") }
+}
+
+fn try_one_long_outage(ties: Ties) {
+  var readings = List<F64?>.filled(size, none)
+  readings[0] = 2.0
+  readings[size - 1] = 1.0
+  highs = beats.scan(readings, greater_with_gaps, ties)
+  confirm(highs.before(size - 1) == 0 and highs.records() == [0], "highs")
+  for start in 1..size {
+    confirm(highs.leader(Stretch { start, end: size }) == size - 1, "leader")
+  }
+
+  lows = beats.scan(readings, lesser_with_gaps, ties)
+  confirm(lows.after(0) == size - 1 and lows.records() == [0, size - 1], "lows")
+}
+
+// The price falls on five days of the week, and is missing on the other two.
+fn try_weekdays(ties: Ties) {
+  var tally = Tally<Int?>.new(ties)
+  for at in 0..size {
+    day = at % 7
+    report = tally.add(if day < 5 { -at } else { none }, lesser_with_gaps)
+    confirm(report.records_in_a_row == if day < 5 { day + 1 } else { 0 }, "records in a row")
+
+    week = Stretch { start: max(0, at - 6), end: at + 1 }
+    confirm(tally.standings.leader(week) == at - max(0, day - 4), "rolling low")
+  }
+}
+
+data Entry { name: Text? }
+
+// The last entry is compared with nearly all the others.
+fn try_a_long_text(ties: Ties) {
+  var entries = List.filled_by(size, at => Entry { name: if at < size / 2 { "a" } else { none } })
+  entries.push(Entry { name: "z".repeat(size) })
+  standings = beats.scan(entries, (a, b) => greater_with_gaps(a.name, b.name), ties)
+  confirm(standings.unbeaten() == [size], "the long text")
+
+  names = entries.map(entry => entry.name)
+  confirm(beats.scan(names, greater_with_gaps, ties).unbeaten() == [size], "the names alone")
+}
