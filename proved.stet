@@ -1,7 +1,7 @@
 // This file is only here for its proofs, and the package's users can't import it.
 import ./beats { Report, Standings, Stretch, Tally, Ties }
 
-part proofs/weighting
+part proofs/gaps, proofs/weighting
 
 // A generic function is only proved for the comparisons that it's given. This one stands for all of
 // them, valid or not: the items are labels, and `better` lists the pairs in which the first wins.
@@ -242,4 +242,118 @@ pub spec fn leaders_from(standings: Standings, worth: [Int], start: Int) -> Int 
 pub spec fn leader_worth(standings: Standings, worth: [Int], start: Int, end: Int) -> Int {
   if not (0 <= start < end <= standings.size and standings.size == worth.size) { return 0 }
   worth[standings.leader(Stretch { start, end })]
+}
+
+// Which of the two comparisons a series with gaps is scanned by.
+pub type Goal = high | low
+
+pub fn scan_with_gaps(readings: [Int?], goal: Goal, ties: Ties) -> Standings {
+  claim never panics
+  claim result.size == readings.size
+  claim every at in 0..readings.size {
+    beats.is_neighbor_before(readings, (a, b) => outranks(a, b, goal), ties, at, result.before(at))
+      and beats.is_neighbor_after(
+        readings,
+        (a, b) => outranks(a, b, goal),
+        ties,
+        at,
+        result.after(at),
+      )
+  }
+
+  // A gap isn't a record, unless it comes before the first real reading.
+  claim every at, reading in readings {
+    if reading is none and result.is_record(at) {
+      every earlier in 0..at { readings[earlier] is none }
+    }
+  }
+
+  match goal {
+    :high => beats.scan(readings, beats.greater_with_gaps, ties)
+    :low => beats.scan(readings, beats.lesser_with_gaps, ties)
+  }
+}
+
+// A real reading has the neighbors that it would have with the gaps taken out, and is a record
+// exactly when it would be one. `rank` is its position once they're out.
+pub fn scan_with_and_without_gaps(
+  readings: [Int?],
+  real: [Int],
+  positions: [Size],
+  rank: Size,
+  goal: Goal,
+  ties: Ties,
+) -> (Standings, Standings) {
+  proved require are_the_real_ones(readings, real, positions) and rank < real.size
+
+  spec at = positions[rank]
+  claim result.0.before(at) == result.1.before(rank).map(found => positions[found])
+  claim result.0.after(at) == result.1.after(rank).map(found => positions[found])
+  claim result.0.is_record(at) == result.1.is_record(rank)
+
+  with_gaps = scan_with_gaps(readings, goal, ties)
+  without = match goal {
+    :high => beats.scan(real, beats.greater, ties)
+    :low => beats.scan(real, beats.lesser, ties)
+  }
+
+  proof same_before(
+    readings,
+    real,
+    positions,
+    rank,
+    goal,
+    ties,
+    with_gaps.before(at),
+    without.before(rank),
+  )
+  proof same_after(
+    readings,
+    real,
+    positions,
+    rank,
+    goal,
+    ties,
+    with_gaps.after(at),
+    without.after(rank),
+  )
+  (with_gaps, without)
+}
+
+// A rolling high or low is never a gap if anything was measured, and is the earliest of the best.
+pub fn leader_with_gaps(readings: [Int?], goal: Goal, ties: Ties, stretch: Stretch) -> Size {
+  require stretch.start < stretch.end <= readings.size
+
+  claim stretch.start <= result < stretch.end
+  claim every at in stretch.start..stretch.end {
+    if readings[at] is some(other) {
+      readings[result] is some(best)
+        and (if goal is :high { best >= other } else { best <= other })
+        and (best != other or result <= at)
+    }
+  }
+
+  match goal {
+    :high => beats.scan(readings, beats.greater_with_gaps, ties).leader(stretch)
+    :low => beats.scan(readings, beats.lesser_with_gaps, ties).leader(stretch)
+  }
+}
+
+// Any real reading beats a gap, for highs and lows alike, and two gaps tie.
+pub spec fn outranks(a: Int?, b: Int?, goal: Goal) -> Bool {
+  match (a, b) {
+    (some(reading), some(rival)) => if goal is :high { reading > rival } else { reading < rival }
+    (some(_), none) => true
+    (none, _) => false
+  }
+}
+
+// `real` is the readings with the gaps taken out, and `positions` says where each of them was.
+pub spec fn are_the_real_ones(readings: [Int?], real: [Int], positions: [Size]) -> Bool {
+  real.size == positions.size
+    and (every rank, at in positions { at < readings.size and readings[at] == real[rank] })
+    and (every later in 0..positions.size {
+      every rank in 0..later { positions[rank] < positions[later] }
+    })
+    and every at, reading in readings { reading is none or positions.has(at) }
 }

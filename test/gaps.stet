@@ -18,17 +18,21 @@ fn confirm(holds: Bool, what: Str) {
   if not holds { panic("wrong on a series with gaps: {what}") }
 }
 
+// The float is in a record, as in the demo. `stet prove` proves scan's claims again for the items
+// of each script, and can't for bare floats, with or without gaps.
+data Day { reading: F64? }
+
 fn try_one_long_outage(ties: Ties) {
-  var readings = List<F64?>.filled(size, none)
-  readings[0] = 2.0
-  readings[size - 1] = 1.0
-  highs = beats.scan(readings, greater_with_gaps, ties)
+  var days = List.filled(size, Day { reading: none })
+  days[0].reading = 2.0
+  days[size - 1].reading = 1.0
+  highs = beats.scan(days, (a, b) => greater_with_gaps(a.reading, b.reading), ties)
   confirm(highs.before(size - 1) == 0 and highs.records() == [0], "highs")
   for start in 1..size {
     confirm(highs.leader(Stretch { start, end: size }) == size - 1, "leader")
   }
 
-  lows = beats.scan(readings, lesser_with_gaps, ties)
+  lows = beats.scan(days, (a, b) => lesser_with_gaps(a.reading, b.reading), ties)
   confirm(lows.after(0) == size - 1 and lows.records() == [0, size - 1], "lows")
 }
 

@@ -16,6 +16,12 @@ fn main() -> u8 {
     _ = resumed.add(size, (a, b) => a < b)
   }
 
+  numbers = Env.args().map(arg => arg.to_int())
+  highs = beats.scan(numbers, beats.greater_with_gaps, :ties_count)
+  var lows = beats.Tally<Int?>.new(:ties_ignored)
+  for number in numbers { _ = lows.add(number, beats.lesser_with_gaps) }
+
+  if highs.size != lows.standings.size { return 1 }
   if fresh.snapshot().size != sizes.size or resumed.standings.size != 2 * sizes.size { return 1 }
   if longest.size == shortest.size { 0 } else { 1 }
 }
