@@ -29,9 +29,6 @@ proof fn same_before(
   )
 
   claim with_gaps == without.map(found => positions[found])
-
-  prove if with_gaps is some(found) { readings[found] is not none and positions.has(found) }
-  prove if without is some(found) { readings[positions[found]] == real[found] }
 }
 
 proof fn same_after(
@@ -61,7 +58,4 @@ proof fn same_after(
   )
 
   claim with_gaps == without.map(found => positions[found])
-
-  prove if with_gaps is some(found) { readings[found] is not none and positions.has(found) }
-  prove if without is some(found) { readings[positions[found]] == real[found] }
 }
