@@ -25,7 +25,7 @@ demo/main.stet is a whole program that prints a weather report. Build it with `s
 
 ## Neighbors
 `scan(items, is_better, ties)` takes items of any type, and returns `Standings`.
-- `is_better(a, b)` says whether a is strictly better than b. Pass `beats.greater`, `beats.lesser` or your own, such as `(a, b) => beats.greater(a.high, b.high)`. It has to be an order that a sort would accept (a strict weak order), or the answers may be wrong.
+- `is_better(a, b)` says whether a is strictly better than b. Pass `beats.greater`, `beats.lesser`, one of the two for [a series with gaps](#a-series-with-gaps), or your own, such as `(a, b) => beats.greater(a.high, b.high)`. It has to be an order that a sort would accept (a strict weak order), or the answers may be wrong.
   - `>=` and `<=` aren't such orders, and are refused: a scan panics if the first item is better than itself, even in a list of one. To make ties count, pass `:ties_count`. An empty list calls no comparison, and is never refused.
   - **No other invalid order is looked for.** One such is a plain `>` where there's a NaN, so `greater` and `lesser` panic on a NaN, even a lone one.
 - `ties` is `:ties_count` if an equal item beats another, and `:ties_ignored` if it doesn't.
@@ -45,7 +45,7 @@ Items are named by their positions. A `Stretch` includes its `start` and not its
 
 `scan`, `records`, `record_streaks` and `unbeaten` take time in proportion to the list, `leader` at most in proportion to the logarithm of the list's length, and the rest constant time. Ten million Ints take about 0.1 to 0.3 s to scan, and the result holds 40 bytes an item. A million leaders take about 0.1 s even on a steady trend, so for a rolling high, ask for the leader of each window.
 
-One thing can still take quadratic time. `greater` and `lesser` look through every float in both items on each call, in case one is a NaN. If your items are lists of floats, and a few are far longer than the rest, check for NaNs once yourself, and compare with a plain `>` or `<`.
+One thing can still take quadratic time. The ready-made comparisons look through every float in both items on each call, in case one is a NaN. If your items are lists of floats, and a few are far longer than the rest, check for NaNs once yourself, and compare with a plain `>` or `<`.
 
 ## A live feed
 A `Tally` takes items one at a time, and reports what each one beat.
@@ -89,6 +89,36 @@ Start with `Tally<Int>.new(ties)`, for any type of item, or with `Tally.of(histo
 
 Adding n items takes time in proportion to n in all, though one addition may be slow. A million Ints take about 0.1 s, with a rolling high after each. A tally keeps every item, in `tally.items`, as well as the 40 bytes that a scan holds for each, and its lists keep spare room to grow.
 
+## A series with gaps
+If a reading may be missing, make it optional, and compare with `greater_with_gaps` or `lesser_with_gaps`. They work in a scan, in a tally and inside your own comparison, as in `(a, b) => beats.lesser_with_gaps(a.low, b.low)`.
+
+```stet
+import local/beats { Stretch }
+
+test "a station that skips days" {
+  highs: List<F64?> = [18.0, none, 15.0, none, none, 17.0, 21.0]
+  warmth = beats.scan(highs, beats.greater_with_gaps, :ties_count)
+  expect warmth.before(5) == 0  // 17 was the warmest in five days, counting the gaps.
+  expect warmth.reign(5) == Stretch { start: 1, end: 6 }
+  expect warmth.records() == [0, 6]
+  expect highs[warmth.leader(Stretch { start: 1, end: 5 })] == 15.0  // A four-day high.
+}
+
+test "a series that opens with a gap" {
+  lows: List<Int?> = [none, 5, none, 3]
+  records = beats.scan(lows, beats.lesser_with_gaps, :ties_count).records()
+  expect records == [0, 1, 3]
+  expect records.filter(at => lows[at] is not none) == [1, 3]
+}
+```
+
+- A gap keeps its position, so it counts in the size, in a reign and in how long a record stood.
+- Any real reading beats a gap, for highs and lows alike, and two gaps tie. So a real reading has the neighbors that it would have with the gaps taken out, and is a record exactly when it would be one.
+- A stretch is led by the earliest of its best real readings. If it has none, it's led by its first gap.
+- A gap after the first real reading is never a record. It breaks a streak, and its report has 0 records in a row.
+- **A gap that opens the series is a record,** since nothing before it beats it. If ties are ignored, so is every other gap before the first real reading. They count in streaks and in a tally's reports as any record does. To leave them out, filter the records as above, or begin the series at its first real reading.
+- A NaN isn't a gap. It panics, even beside a gap or alone.
+
 ## The largest block
 `largest_block(bars)` returns a `Block` with its `left` edge, `width`, `height`, `area()` and the stretch of `bars` that it spans, or none if the profile has no area. Of equally large blocks it picks the leftmost, and then the tallest.
 
@@ -113,11 +143,19 @@ Even if the comparison isn't a valid order:
 
 Those proofs are checked for Int items under an arbitrary table of which beats which, standing in for any comparison that always gives a pair the same answer.
 
+For a scan of Int readings with gaps, for highs and lows, and both rules for ties:
+- Each real reading has the same neighbors as it would with the gaps taken out, named by their true positions, and is a record exactly when it would be one.
+- A gap after the first real reading is never a record.
+- A stretch with any real reading in it is led by the earliest of its best real readings.
+- The scan never panics.
+
+Other types of reading, and a tally under those two comparisons, are only tested. The tests check scans and tallies against a scan of the real readings alone, on every series of up to six items from three levels and a gap, and on generated ones.
+
 For any bars:
 - The block is where it says it is, it fits, and no rectangle under any run of bars is larger. One that's equally large begins further right, or begins at the same edge and is no taller.
 - Its `bars` include any of width 0 at either of its ends.
 - There's no block only if no rectangle under the bars has any area, and `TooWide` is raised exactly when the total width doesn't fit. The call always ends, and never panics.
 
-**Only tested:** the running times, by making each call on two million Ints or bars, and about a million calls of `leader` on each of three trends and a hill, under time limits. So is the time that additions and their reports take, on four feeds of a million items, with questions after each item. The proofs count only comparisons and `leader`'s steps. A comparison that changes its answers is tried in every way on five items, and unless it's refused, still gets at most 3n calls and a leader for each stretch. A tally is tried likewise on four. That asking calls no comparison, and that a snapshot never changes, have no claims: `Standings` holds no comparison, and a snapshot is a separate value, which a test confirms.
+**Only tested:** the running times, by making each call on two million Ints or bars, and about a million calls of `leader` on each of three trends and a hill, under time limits. So is the time that additions and their reports take, on four feeds of a million items, with questions after each item, and the time for three series of two million readings with gaps. The proofs count only comparisons and `leader`'s steps. A comparison that changes its answers is tried in every way on five items, and unless it's refused, still gets at most 3n calls and a leader for each stretch. A tally is tried likewise on four. That asking calls no comparison, and that a snapshot never changes, have no claims: `Standings` holds no comparison, and a snapshot is a separate value, which a test confirms.
 
-**Checked at run time:** that positions and stretches are in range, that a stretch given to `leader` isn't empty, that lengths aren't negative, that the first item of a scan or a tally isn't better than itself, and that `greater` and `lesser` get no NaN. Tests try each of those on both sides of its limit. Nothing else checks that your own comparison is a valid order.
+**Checked at run time:** that positions and stretches are in range, that a stretch given to `leader` isn't empty, that lengths aren't negative, that the first item of a scan or a tally isn't better than itself, and that the ready-made comparisons get no NaN. Tests try each of those on both sides of its limit. Nothing else checks that your own comparison is a valid order.
