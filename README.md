@@ -125,14 +125,16 @@ test "a series that opens with a gap" {
 Heights and widths are whole numbers from 0 up, so measure fractions in a smaller unit. A width is 1 unless you give it, and a bar of width 0 blocks nothing. A negative length panics. The call fails with `TooWide` if the widths add up to more than an Int holds.
 
 ## What's proved
-For any valid order, and both rules for ties:
+The first two lists are proved for Int items, under both rules for ties, and for any comparison that always gives a pair the same answer. Other types of item run the same code.
+
+If the comparison is a valid order:
 - A neighbor beats its item, and nothing between them does. An item has no neighbor on a side exactly when nothing there beats it. Its reign is all that lies between its neighbors.
 - The records are exactly the items that nothing earlier beats, in order, and the streaks are exactly their unbroken runs.
 - A stretch's leader is the earliest of its best items.
 - After every addition, a tally's standings are identical to those from a scan of all its items, whether or not it began with a history. So every question gets the same answer. A snapshot is identical to the standings when it's taken.
 
 Even if the comparison isn't a valid order:
-- Every stretch is credited to exactly one of its items. `leader` finds it in at most 6 log₂ n + 12 steps, where n is the list's length, and a step is one move inward from each end of the stretch.
+- Every stretch is credited to exactly one of its items. `leader` finds it in at most 6 log₂ n + 12 steps, where n is the list's length.
 - `stretches_led` is exactly the number of stretches that an item leads, and those numbers add up to n(n + 1)/2. Weighting any values by them gives the same total as adding up the value of every stretch's leader.
 - A scan of n items ends, and calls your comparison at most 3n times.
 - A scan is refused exactly when its first item is better than itself, so a valid order never is. It panics only for that, or if your comparison does.
@@ -141,21 +143,24 @@ Even if the comparison isn't a valid order:
 - The rest of a report agrees with the tally's standings: the position, the earlier neighbor, the record before and how long it stood, and the records in a row.
 - Starting a tally and adding to it always end, and a tally of n items, counting its history, has called your comparison at most 3n times. It's refused exactly when its first item is better than itself, and panics only for that, or if your comparison does.
 
-Those proofs are checked for Int items under an arbitrary table of which beats which, standing in for any comparison that always gives a pair the same answer.
-
 For a scan of Int readings with gaps, for highs and lows, and both rules for ties:
 - Each real reading has the same neighbors as it would with the gaps taken out, named by their true positions, and is a record exactly when it would be one.
-- A gap after the first real reading is never a record.
+- A gap after the first real reading is never a record. [One before it can be.](#a-series-with-gaps)
 - A stretch with any real reading in it is led by the earliest of its best real readings.
 - The scan never panics.
-
-Other types of reading, and a tally under those two comparisons, are only tested. The tests check scans and tallies against a scan of the real readings alone, on every series of up to six items from three levels and a gap, and on generated ones.
 
 For any bars:
 - The block is where it says it is, it fits, and no rectangle under any run of bars is larger. One that's equally large begins further right, or begins at the same edge and is no taller.
 - Its `bars` include any of width 0 at either of its ends.
 - There's no block only if no rectangle under the bars has any area, and `TooWide` is raised exactly when the total width doesn't fit. The call always ends, and never panics.
 
-**Only tested:** the running times, by making each call on two million Ints or bars, and about a million calls of `leader` on each of three trends and a hill, under time limits. So is the time that additions and their reports take, on four feeds of a million items, with questions after each item, and the time for three series of two million readings with gaps. The proofs count only comparisons and `leader`'s steps. A comparison that changes its answers is tried in every way on five items, and unless it's refused, still gets at most 3n calls and a leader for each stretch. A tally is tried likewise on four. That asking calls no comparison, and that a snapshot never changes, have no claims: `Standings` holds no comparison, and a snapshot is a separate value, which a test confirms.
+**Only tested:**
+- Running times, since the proofs count only comparisons and `leader`'s steps. Scans, tallies, leaders and blocks are run on one or two million items, under time limits.
+- A tally of readings with gaps. For Ints, it's checked against a scan of the real readings alone, on thousands of short series.
+- Readings with gaps that aren't Ints, such as floats. These have only a few examples of each type.
+- That a comparison that changes its answers is still called at most 3n times, and each stretch still has a leader. Every sequence of answers that isn't refused is tried, on a scan of five items and a tally of four.
+- That later additions don't change a snapshot.
+
+Asking a question can't call your comparison, since `Standings` doesn't hold it. That needs no proof.
 
 **Checked at run time:** that positions and stretches are in range, that a stretch given to `leader` isn't empty, that lengths aren't negative, that the first item of a scan or a tally isn't better than itself, and that the ready-made comparisons get no NaN. Tests try each of those on both sides of its limit. Nothing else checks that your own comparison is a valid order.
