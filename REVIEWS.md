@@ -28,3 +28,37 @@ Each of these follows the written rules, and could still mislead a user.
 - Ten million readings with gaps, in six shapes. A scan, a million leaders, and a tally with a rolling high each took under 0.6 s.
 - One very large item among small ones, for 13 types of item, and a NaN inside a list, an array, a Box, a Frozen and a record.
 - A new project that adds the package: README.md's examples, a release that scans `F64` and `F64?`, and a proof under `must not panic` and `must terminate`. The demo too.
+
+## 2027-01-08, of 56869f4
+This looked where the review above didn't. The code is the same, so that one's bugs and questions stand.
+
+### One new bug
+**A program under `must terminate` or `must not panic` can't be released if it both adds to a tally and asks for a leader.**
+- Input: `stet release` in a new project that has added the package, with this as its src/main.stet:
+  ```stet
+  import local/beats { Stretch, Tally }
+
+  must terminate
+
+  fn main() -> u8 {
+    var tally = Tally<Int>.new(:ties_count)
+    _ = tally.add(5, beats.greater)
+    if tally.standings.leader(Stretch { start: 0, end: 1 }) == 0 { 0 } else { 1 }
+  }
+  ```
+- Right answer: it's released. README.md says that a tally can be asked anything that a scan can, and that `leader`'s steps are proved to be bounded. It doesn't name those two lines, but test/no_panics.stet says that such a program can tally, and a rolling high is the main thing to ask of one.
+- What it did: the release fails at beats.stet:421, with "Can't prove that this loop ends. This is in package `local/beats`. Its author needs to fix it." Under `must not panic`, it fails with "`leader` may panic", for beats.stet:427.
+- One `add` also gets the leader of a snapshot refused, and even that of an unrelated scan. Putting `claim terminates` on the caller doesn't help.
+- With no `add`, the leader of a scan or of `Tally.of` is released under both lines. With an `add`, so is every other question. With neither line, the program above is released and is right, so nobody gets a wrong answer.
+
+### For the owner to decide
+- **Should README.md's live feed work under `must only panic explicitly`?** A release rejects it in four places, such as `tally.items[topped]`, since it can't tell that a report's positions are in range. A caller can get around that with `get(topped) else panic(…)`, and by taking the window from `standings.size`. A scan's positions need no such help.
+- **Does it matter that the slow comparison, bug 2 above, needs no float in a development build?** Scan 100,000 lists of one Text, and then a greater list of 100,000, with `greater` and `:ties_count`. Under `stet run` that takes 23 s, and a plain `>` takes 4 ms. In a release `greater` takes 4 ms too.
+
+### What was tried, with no other fault
+- 16 types of item, with 1,000 short series each, against a plain search on known ranks, for neighbors and every stretch's leader. They included the ends of u64 and i128, `()`, texts with NULs and emoji, and -0.0 inside tuples and lists. Each had highs, lows, gaps and both rules for ties.
+- In those series, a snapshot after every addition, checked once the tally was full, and copies of the tally that were given other items.
+- Eight tasks adding to one shared tally, with their reports checked against a scan.
+- Eleven ways to hold and ask a tally, such as in a Map or a field, through `?.`, or fed from its own items. None became quadratic.
+- `largest_block` on ten million bars in five shapes, each under 0.3 s, and a million leaders on each of five hills with uneven dips, each under 0.02 s. A scan's memory measured 40 bytes an item.
+- The project's tests as JavaScript, as Wasm and optimized, though the last two leave out the tests of refusals. `stet prove deps` in an importer, and importers' releases under both `must` lines that use Texts, floats, records and blocks.
