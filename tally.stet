@@ -180,9 +180,16 @@ pub spec fn Standings.are_ended_by(self, ended: [Size], later: Size) -> Bool {
 }
 
 // This is the last run of records among the first `size` items.
+//
+// A type's claim or a `proved require` mustn't call ordinary code, such as is_record. An importer
+// doesn't take that to return, and then can't use any of the package's claims under a `must` line.
 spec fn is_latest_streak(standings: Standings, streak: Stretch, size: Int) -> Bool {
   if size == 0 { return streak == no_streak }
   streak.start < streak.end <= size <= standings.size
-    and (streak.start == 0 or not standings.is_record(streak.start - 1))
-    and every at in streak.start..size { standings.is_record(at) == (at < streak.end) }
+    and (streak.start == 0 or not standings.has_record_at(streak.start - 1))
+    and every at in streak.start..size { standings.has_record_at(at) == (at < streak.end) }
+}
+
+spec fn Standings.has_record_at(self, at: Int) -> Bool {
+  0 <= at < @size and @reigns[at].start == 0
 }
