@@ -26,6 +26,7 @@ No comparison could change this, since it answers for "gap, 5" just as it does f
 16. A snapshot of a tally is an ordinary scan result, and later additions don't change it.
 17. Under the comparisons for readings that may be missing, each real reading has the same neighbors as it would with the gaps taken out, named by their true positions.
 18. Under those comparisons, a real reading is a record exactly when it would be one with the gaps taken out.
+19. A program that scans, tallies and asks within range, under a valid order that can't panic, can be released under `must terminate` and `must not panic`.
 
 ## Other rules
 - The refusal of a comparison says that it has to be strict, and that `:ties_count` is how to make ties count.

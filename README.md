@@ -89,6 +89,8 @@ Start with `Tally<Int>.new(ties)`, for any type of item, or with `Tally.of(histo
 
 Adding n items takes time in proportion to n in all, though one addition may be slow. A million Ints take about 0.1 s, with a rolling high after each. A tally keeps every item, in `tally.items`, as well as the 40 bytes that a scan holds for each, and its lists keep spare room to grow.
 
+A program that scans, tallies and asks within range can be released under `must terminate`, `must not panic` or `must only panic explicitly`, if its comparison meets the same line. It needn't check a position that the package gave it, so the feed above is released as it stands.
+
 ## A series with gaps
 If a reading may be missing, make it optional, and compare with `greater_with_gaps` or `lesser_with_gaps`. They work in a scan, in a tally and inside your own comparison, as in `(a, b) => beats.lesser_with_gaps(a.low, b.low)`.
 
@@ -160,6 +162,7 @@ For any bars:
 - Readings with gaps that aren't Ints, such as floats. These have only a few examples of each type.
 - That a comparison that changes its answers is still called at most 3n times, and each stretch still has a leader. Every sequence of answers that isn't refused is tried, on a scan of five items and a tally of four.
 - That later additions don't change a snapshot.
+- That an importer can be released under each `must` line. One that asks every question is, for four types of item.
 
 Asking a question can't call your comparison, since `Standings` doesn't hold it. That needs no proof.
 

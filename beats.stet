@@ -418,12 +418,15 @@ pub fn Standings.leader(self, stretch: Stretch) -> Size {
   // The early side follows each change of lead, which is far quicker if there are few.
   var early = stretch.start, late = stretch.end - 1
   proof steps_are_few(self, late, stretch.start)
-  while @territories[early].end < stretch.end {
-    invariant stretch.start <= early < stretch.end and @territories[early].start <= stretch.start
+
+  // This is a `for` so that adding the package can see that it ends, without claims.
+  for passed in stretch.start..stretch.end {
+    invariant passed <= early < stretch.end and @territories[early].start <= stretch.start
     invariant stretch.start <= late < stretch.end <= @territories[late].end
     invariant Standings.descend.calls.size + @steps(late, stretch.start)
       == @steps(stretch.end - 1, stretch.start)
 
+    if @territories[early].end >= stretch.end { break }
     if @territories[late].start <= stretch.start { return late }
     early = @territories[early].end
     late = @descend(late, stretch.start)
