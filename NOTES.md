@@ -27,6 +27,7 @@ No comparison could change this, since it answers for "gap, 5" just as it does f
 17. Under the comparisons for readings that may be missing, each real reading has the same neighbors as it would with the gaps taken out, named by their true positions.
 18. Under those comparisons, a real reading is a record exactly when it would be one with the gaps taken out.
 19. A program that scans, tallies and asks within range, under a valid order that can't panic, can be released under `must terminate` and `must not panic`.
+20. A ready-made comparison never gives an answer that depends on a NaN.
 
 ## Other rules
 - The refusal of a comparison says that it has to be strict, and that `:ties_count` is how to make ties count.
@@ -36,4 +37,4 @@ No comparison could change this, since it answers for "gap, 5" just as it does f
 - A gap keeps its position. Any real reading beats it, for highs and lows alike, and two gaps tie.
 - A gap that comes after a real reading is never a record, so it breaks a streak, and its report has 0 records in a row.
 - A stretch with any real reading in it is led by one. A stretch of nothing but gaps is led by its first gap, as rules 3 and 9 require.
-- A NaN isn't a gap, and is refused even beside a gap or alone.
+- A NaN isn't a gap, and is refused even beside a gap or alone. It only passes inside a real reading whose order against another is settled before the NaN is reached.

@@ -27,7 +27,7 @@ demo/main.stet is a whole program that prints a weather report. Build it with `s
 `scan(items, is_better, ties)` takes items of any type, and returns `Standings`.
 - `is_better(a, b)` says whether a is strictly better than b. Pass `beats.greater`, `beats.lesser`, one of the two for [a series with gaps](#a-series-with-gaps), or your own, such as `(a, b) => beats.greater(a.high, b.high)`. It has to be an order that a sort would accept (a strict weak order), or the answers may be wrong.
   - `>=` and `<=` aren't such orders, and are refused: a scan panics if the first item is better than itself, even in a list of one. To make ties count, pass `:ties_count`. An empty list calls no comparison, and is never refused.
-  - **No other invalid order is looked for.** One such is a plain `>` where there's a NaN, so `greater` and `lesser` panic on a NaN, even a lone one.
+  - **No other invalid order is looked for.** One such is a plain `>` where there's a NaN, so `greater` and `lesser` panic on a NaN, even a lone one. One inside a tuple, a list or a record may pass, if the order is settled before it's reached, as in (2, NaN) against (1, 0.0).
 - `ties` is `:ties_count` if an equal item beats another, and `:ties_ignored` if it doesn't.
 
 Items are named by their positions. A `Stretch` includes its `start` and not its `end`. A position outside the list, or an empty stretch, is a caller's mistake and panics.
@@ -45,7 +45,7 @@ Items are named by their positions. A `Stretch` includes its `start` and not its
 
 `scan`, `records`, `record_streaks` and `unbeaten` take time in proportion to the list, `leader` at most in proportion to the logarithm of the list's length, and the rest constant time. Ten million Ints take about 0.1 to 0.3 s to scan, and the result holds 40 bytes an item. A million leaders take about 0.1 s even on a steady trend, so for a rolling high, ask for the leader of each window.
 
-One thing can still take quadratic time. The ready-made comparisons look through every float in both items on each call, in case one is a NaN. If your items are lists of floats, and a few are far longer than the rest, check for NaNs once yourself, and compare with a plain `>` or `<`.
+Between two real readings, the ready-made comparisons stop at the first difference, and so cost about what a plain `>` or `<` does. Beside gaps they have [one slow case](#a-series-with-gaps).
 
 ## A live feed
 A `Tally` takes items one at a time, and reports what each one beat.
@@ -120,6 +120,8 @@ test "a series that opens with a gap" {
 - A gap after the first real reading is never a record. It breaks a streak, and its report has 0 records in a row.
 - **A gap that opens the series is a record,** since nothing before it beats it. If ties are ignored, so is every other gap before the first real reading. They count in streaks and in a tally's reports as any record does. To leave them out, filter the records as above, or begin the series at its first real reading.
 - A NaN isn't a gap. It panics, even beside a gap or alone.
+- **A very large reading after a long run of gaps can be slow.** It's compared with each of those gaps, and is searched for a NaN each time, so the cost is its size times their number. A release skips that search if the reading's type has no floats. Otherwise check for NaNs once yourself, and settle gaps in your own comparison: `(a, b) => if a is some(x) and b is some(y) { x > y } else { a is not none }`.
+- Use `greater` or `lesser` for readings that aren't optional. Stet may copy one to pass it as an optional, on every call, which is slow if it's large.
 
 ## The largest block
 `largest_block(bars)` returns a `Block` with its `left` edge, `width`, `height`, `area()` and the stretch of `bars` that it spans, or none if the profile has no area. Of equally large blocks it picks the leftmost, and then the tallest.

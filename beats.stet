@@ -244,26 +244,28 @@ fn refuse_unless_strict<T>(item: T, is_better: fn(T, T) -> Bool) {
   }
 }
 
-// A comparison for scan, under which the greater item wins. It panics on a NaN, which has no place
-// in any order, and would silently spoil the answers for the items around it.
+// A comparison for scan, under which the greater item wins. It panics if it reaches a NaN before
+// the order is settled, since that would silently spoil the answers for the items around it.
 pub fn greater<T: Ordered>(a: T, b: T) -> Bool {
-  require a == a and b == b
+  // Both > and <= stop at the first parts that aren't equal, and are false if one is a NaN. The
+  // last test changes no answer, but lets a release drop the whole line if T has no floats.
+  require a > b or a <= b or (a == a and b == b)
 
   a > b
 }
 
 // The same, but the lesser item wins.
 pub fn lesser<T: Ordered>(a: T, b: T) -> Bool {
-  require a == a and b == b
+  require a < b or a >= b or (a == a and b == b)
 
   a < b
 }
 
 // Like greater, for readings that may be missing. Any real reading beats a gap, and two gaps tie.
 // So a gap is only a record before the first real reading, where there may be nothing to beat it.
-// A NaN isn't a gap, and panics even beside one.
+// A NaN isn't a gap. Beside one it panics wherever it is, so all of that reading is looked through.
 pub fn greater_with_gaps<T: Ordered>(a: T?, b: T?) -> Bool {
-  require a == a and b == b
+  require (a is some(x) and b is some(y) and (x > y or x <= y)) or (a == a and b == b)
 
   reading = a else return false
   rival = b else return true
@@ -272,7 +274,7 @@ pub fn greater_with_gaps<T: Ordered>(a: T?, b: T?) -> Bool {
 
 // The same, but the lesser reading wins. A gap still loses.
 pub fn lesser_with_gaps<T: Ordered>(a: T?, b: T?) -> Bool {
-  require a == a and b == b
+  require (a is some(x) and b is some(y) and (x < y or x >= y)) or (a == a and b == b)
 
   reading = a else return false
   rival = b else return true

@@ -8,15 +8,17 @@ const size = 200_000
 fn expect_quick_scans<T: Ordered + Copy>(low: T, large: T, high: T) {
   rising = List.filled(size, low) + [large]
   falling = List.filled(size, high) + [large]
+  optional_rising = rising.map(item => some(item))
+  optional_falling = falling.map(item => some(item))
   for standings in [
     beats.scan(rising, greater, :ties_count),
     beats.scan(falling, lesser, :ties_count),
     beats.scan(rising, (a, b) => lesser(b, a), :ties_count),
     beats.scan(falling, (a, b) => greater(b, a), :ties_count),
-    beats.scan(rising.map(item => some(item)), greater_with_gaps, :ties_count),
-    beats.scan(falling.map(item => some(item)), lesser_with_gaps, :ties_count),
-    beats.scan(rising, (a, b) => lesser_with_gaps(b, a), :ties_count),
-    beats.scan(falling, (a, b) => greater_with_gaps(b, a), :ties_count),
+    beats.scan(optional_rising, greater_with_gaps, :ties_count),
+    beats.scan(optional_falling, lesser_with_gaps, :ties_count),
+    beats.scan(optional_rising, (a, b) => lesser_with_gaps(b, a), :ties_count),
+    beats.scan(optional_falling, (a, b) => greater_with_gaps(b, a), :ties_count),
   ] {
     expect standings.records() == [0, size]
   }

@@ -76,10 +76,65 @@ test "greater and lesser refuse a NaN on either side, and no other float" {
   expect does_panic(() => { _ = beats.lesser(a, b) }) == (a.is_nan() or b.is_nan())
 }
 
-test "a NaN is refused inside a tuple too, even where it wouldn't decide the order" {
+test "a NaN inside a tuple passes if the order is settled before it" {
   reading = each(0.0 / 0.0, 1.0)
-  expect does_panic(() => { _ = beats.greater((2, reading), (1, 0.0)) }) == reading.is_nan()
-  expect does_panic(() => { _ = beats.lesser((1, 0.0), (2, reading)) }) == reading.is_nan()
+  expect beats.greater((2, reading), (1, 0.0))
+  expect beats.lesser((1, 0.0), (2, reading))
+}
+
+test "a scan refuses a NaN inside a tuple, if it would decide the order or is alone" {
+  ties = each(Ties.all)
+  reading = each(0.0 / 0.0, 1.0)
+  pairs: List<(F64, F64)> = each([(1.0, 2.0), (1.0, reading)], [(1.0, reading)])
+  expect does_panic(() => { _ = beats.scan(pairs, beats.greater, ties) }) == reading.is_nan()
+  expect does_panic(() => { _ = beats.scan(pairs, beats.lesser, ties) }) == reading.is_nan()
+}
+
+// The slow model: the sign of the first difference, or none if a NaN comes before there is one.
+fn plain_order(a: [F64], b: [F64]) -> Int? {
+  for at in 0..min(a.size, b.size) {
+    if a[at].is_nan() or b[at].is_nan() { return none }
+    if a[at] != b[at] {
+      return if a[at] > b[at] { 1 } else { -1 }
+    }
+  }
+
+  (a.size - b.size).sign()
+}
+
+fn expect_order<T: Ordered + Copy>(a: T, b: T, order: Int?) {
+  if order is some(sign) {
+    expect beats.greater(a, b) == (sign > 0) and beats.greater_with_gaps(a, b) == (sign > 0)
+    expect beats.lesser(a, b) == (sign < 0) and beats.lesser_with_gaps(a, b) == (sign < 0)
+  } else {
+    expect does_panic(() => { _ = beats.greater(a, b) })
+    expect does_panic(() => { _ = beats.lesser(a, b) })
+    expect does_panic(() => { _ = beats.greater_with_gaps(a, b) })
+    expect does_panic(() => { _ = beats.lesser_with_gaps(a, b) })
+  }
+}
+
+data Sample { readings: List<F64>, serial: Int }
+Sample is Ordered
+
+test "two real readings are refused exactly when a NaN comes before their order is settled" {
+  choices = [1.0, 2.0, 0.0 / 0.0]
+  var lists = List<List<F64>>()
+  for size in 0..=3 {
+    for code in 0..3.pow(size) {
+      lists.push(List.filled_by(size, at => choices[code / 3.pow(at) % 3]))
+    }
+  }
+
+  a = lists[each(0..lists.size)]
+  for b in lists {
+    order = plain_order(a, b)
+    expect_order(a, b, order)
+
+    // A later field settles a tie, but mustn't get the chance after a NaN.
+    by_serial = order.map(sign => if sign == 0 { 1 } else { sign })
+    expect_order(Sample { readings: a, serial: 2 }, Sample { readings: b, serial: 1 }, by_serial)
+  }
 }
 
 test "a scan refuses >= and <=, even for one item, and accepts > and <" {
