@@ -84,18 +84,50 @@ test "a stretch of nothing but gaps is led by its first" {
   expect lows([none, none], each(Ties.all)).leader(Stretch { start: 0, end: 2 }) == 0
 }
 
-// This test and the next follow rule 4 in NOTES.md, whose open question is about these series.
-test "a gap before the first real reading is a record if nothing before it beats it" {
-  expect highs([none, none, 3, none, 4], :ties_count).records() == [0, 2, 4]
-  expect highs([none, none, 3, none, 4], :ties_ignored).records() == [0, 1, 2, 4]
-  expect lows([none], each(Ties.all)).records() == [0]
+test "a gap that opens the series isn't a record" {
+  ties = each(Ties.all)
+  standings = highs([none, none, none, 5, none, 7], ties)
+  expect standings.records() == [3, 5]
+  expect standings.record_streaks() == [Stretch { start: 3, end: 4 }, Stretch { start: 5, end: 6 }]
+  expect lows([none], ties).records().is_empty()
 }
 
-test "a tally counts an opening gap as it does any other record" {
-  var tally = Tally<Int?>.new(each(Ties.all))
-  expect tally.add(none, greater_with_gaps) == row(0, none, [], none, 1)
-  expect tally.add(3, greater_with_gaps) == row(1, none, [0], PastRecord { at: 0, stood_for: 1 }, 2)
-  expect tally.add(none, greater_with_gaps) == row(2, 1, [], none, 0)
+test "a tally's first record is its first real reading" {
+  ties = each(Ties.all)
+  var tally = Tally<Int?>.new(ties)
+  readings: List<Int?> = [none, none, none, 5, none, 7]
+  reports = readings.map(reading => tally.add(reading, greater_with_gaps))
+  expect reports.map(report => report.records_in_a_row) == [0, 0, 0, 1, 0, 1]
+  expect reports[..5].all(report => report.record_before is none)
+  expect reports[5].record_before == PastRecord { at: 3, stood_for: 2 }
+
+  ended: List<Size> = if ties is :ties_count { [2] } else { [0, 1, 2] }
+  expect reports[3].reigns_ended == ended
+}
+
+test "a history of nothing but gaps holds no record to break" {
+  ties = each(Ties.all)
+  var tally = Tally<Int?>.of([none, none], lesser_with_gaps, ties)
+  reports = [9, 7, 7].map(reading => tally.add(reading, lesser_with_gaps))
+  records = reports.map(report => (report.record_before, report.records_in_a_row))
+  expect records[0] == (none, 1)
+  expect records[1] == (PastRecord { at: 2, stood_for: 1 }, 2)
+  match ties {
+    :ties_ignored => expect records[2] == (PastRecord { at: 3, stood_for: 1 }, 3)
+    :ties_count => expect records[2] == (none, 0)
+  }
+}
+
+test "a series of nothing but gaps has a leader, and no records" {
+  standings = highs([none, none, none], each(Ties.all))
+  expect standings.records().is_empty() and standings.record_streaks().is_empty()
+  expect standings.leader(Stretch { start: 0, end: 3 }) == 0
+}
+
+test "a trailing gap is unbeaten, and isn't a record" {
+  standings = highs([9, 5, none], each(Ties.all))
+  expect standings.records() == [0]
+  expect standings.unbeaten() == [0, 1, 2]
 }
 
 type Usd = Decimal(2)
