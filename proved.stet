@@ -261,12 +261,8 @@ pub fn scan_with_gaps(readings: [Int?], goal: Goal, ties: Ties) -> Standings {
       )
   }
 
-  // A gap isn't a record, unless it comes before the first real reading.
-  claim every at, reading in readings {
-    if reading is none and result.is_record(at) {
-      every earlier in 0..at { readings[earlier] is none }
-    }
-  }
+  // A gap is never a record.
+  claim every at, reading in readings { reading is not none or not result.is_record(at) }
 
   match goal {
     :high => beats.scan(readings, beats.greater_with_gaps, ties)
@@ -318,6 +314,21 @@ pub fn scan_with_and_without_gaps(
     without.after(rank),
   )
   (with_gaps, without)
+}
+
+// A report never counts a day on which nothing was measured, as the record before or in a row.
+pub fn report_with_gaps(history: [Int?], today: Int?, ties: Ties) -> Report {
+  claim if today is none { result.records_in_a_row == 0 and result.record_before is none }
+  claim if result.record_before is some(record) {
+    record.at < history.size and history[record.at] is not none
+  }
+
+  claim every day, reading in history {
+    if reading is none { result.records_in_a_row <= history.size - day }
+  }
+
+  var tally = Tally.of(history, beats.greater_with_gaps, ties)
+  tally.add(today, beats.greater_with_gaps)
 }
 
 // A rolling high or low is never a gap if anything was measured, and is the earliest of the best.

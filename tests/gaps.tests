@@ -221,20 +221,28 @@ fn expect_gaps_to_lose(standings: Standings, readings: [Int?], ties: Ties) {
     before = beats_a_gap[..at].find_last_where(does => does)
     after = beats_a_gap[at + 1..].find_where(does => does).map(offset => at + 1 + offset)
     expect neighbors(standings, at) == (before, after)
-    expect standings.is_record(at) == (before is none)
+    expect not standings.is_record(at)
   }
 }
 
-fn expect_plain_answers(readings: [Int?], goal: Goal, ties: Ties) {
-  var tally = Tally<Int?>.new(ties)
-  for at, reading in readings {
-    report = tally.add(reading, (a, b) => is_better(a, b, goal))
-    if reading is none and readings[..at].any(earlier => earlier is not none) {
-      expect report.records_in_a_row == 0 and report.record_before is none
-    }
+// The slow model: what a report should say of records, found by searching back from its item.
+fn expect_plain_report(report: Report, scanned: Standings) {
+  are_records = List.filled_by(report.at + 1, at => scanned.is_record(at))
+  last_other = are_records.find_last_where(is_one => not is_one) else -1
+  expect report.records_in_a_row == report.at - last_other
+
+  previous = are_records[..report.at].find_last_where(is_one => is_one and are_records[report.at])
+  expect report.record_before == previous.map(at => PastRecord { at, stood_for: report.at - at })
+}
+
+fn expect_plain_answers(readings: [Int?], history_size: Size, goal: Goal, ties: Ties) {
+  scanned = beats.scan(readings, (a, b) => is_better(a, b, goal), ties)
+  var tally = Tally.of(readings[..history_size], (a, b) => is_better(a, b, goal), ties)
+  for reading in readings[history_size..] {
+    expect_plain_report(tally.add(reading, (a, b) => is_better(a, b, goal)), scanned)
   }
 
-  for standings in [beats.scan(readings, (a, b) => is_better(a, b, goal), ties), tally.standings] {
+  for standings in [scanned, tally.standings] {
     expect_to_pass_over_gaps(standings, readings, goal, ties)
     expect_gaps_to_lose(standings, readings, ties)
   }
@@ -246,11 +254,18 @@ test "gaps change nothing for the real readings, in every short series of three 
   choices: List<Int?> = [none, -1, 0, 1]
   for size in 0..=6 {
     for code in 0..4.pow(size) {
-      expect_plain_answers(List.filled_by(size, at => choices[code / 4.pow(at) % 4]), goal, ties)
+      readings = List.filled_by(size, at => choices[code / 4.pow(at) % 4])
+      for history_size in 0..=size { expect_plain_answers(readings, history_size, goal, ties) }
     }
   }
 }
 
-test "gaps change nothing for the real readings" (readings: List<Level?>, goal: Goal, ties: Ties) {
-  expect_plain_answers(readings.map(reading => reading.map(level => Int(level))), goal, ties)
+test "gaps change nothing for the real readings" (
+  history: List<Level?>,
+  feed: List<Level?>,
+  goal: Goal,
+  ties: Ties,
+) {
+  readings = (history + feed).map(reading => reading.map(level => Int(level)))
+  expect_plain_answers(readings, history.size, goal, ties)
 }
