@@ -1,23 +1,19 @@
 # Notes
 
 ## Open questions about the spec
-**Should a gap that comes before the first real reading be a record?** The ticket "Let a reading be missing" says that a gap isn't one. Rule 4 says that an item is one if nothing before it beats it, and the ticket doesn't name that rule. They clash only at the start of a series, and there rule 4 is kept:
-- A gap at position 0 is a record. If ties are ignored, so is every other gap before the first real reading.
-- Those gaps count as any record does: in streaks, in a report's records in a row, and as the record before the first real reading.
-
-No comparison could change this, since it answers for "gap, 5" just as it does for "3, 5". To leave those gaps out, rule 4 would need an exception, and scans and tallies would have to be told which items are gaps.
+**Should the comparisons with gaps be quick on a very large reading that isn't optional?** A development build copies it on each call, to pass it as an optional. Taking `read T?` would avoid that, but a program that compares a `Text?` with a `Str?`, or a ranged Int with a plain one, would no longer build. For now those programs build, and README.md warns of the copy.
 
 ## Rules that must always hold
 1. The neighbor that I'm given beats my item, and nothing between the two does.
 2. An item has no neighbor on a side only if nothing on that side beats it.
 3. Every consecutive stretch is credited to exactly one item, even with ties, and nothing in the stretch is better than that item.
-4. An item is called a record exactly when nothing before it beats it.
+4. An item is called a record exactly when I haven't said that it's a gap, and nothing before it beats it. That goes for a scan, a tally and every report alike.
 5. The block that I'm given fits under the profile, and no larger one does.
 6. A scan of n items calls my comparison at most 3n times, and its time grows only in proportion to the list's length.
 7. Of equally large blocks, I'm given the leftmost, and then the tallest.
 8. A position outside the list, an empty stretch or a negative length is refused, and gets no answer.
 9. A stretch's leader is the earliest of its best items, under either rule for ties. I get it in time at most in proportion to the logarithm of the list's length, however often the lead changes.
-10. A comparison under which my first item is better than itself is refused, and a valid order never is. A tally refuses it when that item arrives, in its history or as an addition. Scanning, starting a tally and adding to one panic only for that, or if my comparison does.
+10. A comparison under which my first item is better than itself is refused, and a valid order never is. A tally refuses it when that item arrives, in its history or as an addition. Scanning, starting a tally and adding to one panic only for that, or if my comparison or my `is_gap` does.
 11. `largest_block` never panics.
 12. After every addition, a tally under a valid order answers each question exactly as a scan of all its items would, within the same bound on time, and without calling my comparison.
 13. An addition reports an earlier item's reign as ended exactly when it is that item's later neighbor, so none is missed or reported twice. They come earliest first.
@@ -35,6 +31,6 @@ No comparison could change this, since it answers for "gap, 5" just as it does f
 - Starting a tally from a history is the same as adding its items in order, without the reports. So a report's record before, and its records in a row, reach back into the history.
 - A snapshot, and the list of unbeaten items, may take time in proportion to the items so far.
 - A gap keeps its position. Any real reading beats it, for highs and lows alike, and two gaps tie.
-- A gap that comes after a real reading is never a record, so it breaks a streak, and its report has 0 records in a row.
+- `is_gap` is called once for each item. If my own comparison lets a gap win, that gap still isn't a record, and nor is a later item that it beats.
 - A stretch with any real reading in it is led by one. A stretch of nothing but gaps is led by its first gap, as rules 3 and 9 require.
 - A NaN isn't a gap, and is refused even beside a gap or alone. It only passes inside a real reading whose order against another is settled before the NaN is reached.

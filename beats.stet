@@ -28,7 +28,9 @@ pub type Standings {
   territories: List<Stretch>,
   // For each item, one that was some way below it on the stack.
   shortcuts: List<Link>,
-} where reigns.size == size and territories.size == size and shortcuts.size == size
+  // For each item, whether the caller said that it's a gap.
+  gaps: List<Bool>,
+} where reigns.size == territories.size == shortcuts.size == gaps.size == size
   claim are_extents(@reigns, @territories, @size)
   claim are_shortcuts(@shortcuts, @territories)
 
@@ -36,11 +38,19 @@ pub type Standings {
 // b, and two items tie if neither is better. It has to be an order that a sort would accept, so
 // compare with > or <, and leave it to `ties` to say what happens to equal items. It panics if the
 // first item is better than itself, as it is under >= or <=, and looks for no other invalid order.
-pub fn scan<T>(items: [T], is_better: fn(T, T) -> Bool, ties: Ties) -> Standings {
+//
+// is_gap says which items have no reading. Those are never records, and nothing else depends on it.
+pub fn scan<T>(
+  items: [T],
+  is_better: fn(T, T) -> Bool,
+  ties: Ties,
+  is_gap: fn(T) -> Bool = never_a_gap,
+) -> Standings {
   spec is_order = is_strict_weak_order(items, is_better)
 
   claim terminates
   claim result.size == items.size
+  claim result.have_the_gaps_of(items, is_gap)
 
   // It makes at most three comparisons for each item, whatever they answer.
   claim compare.calls.size <= 3 * items.size
@@ -51,6 +61,14 @@ pub fn scan<T>(items: [T], is_better: fn(T, T) -> Bool, ties: Ties) -> Standings
     every at in 0..items.size {
       is_neighbor_before(items, is_better, ties, at, result.before(at))
         and is_neighbor_after(items, is_better, ties, at, result.after(at))
+    }
+  }
+
+  // An item is a record exactly when it isn't a gap, and nothing before it beats it.
+  claim if is_order {
+    every at, item in items {
+      result.is_record(at)
+        == (not is_gap(item) and is_neighbor_before(items, is_better, ties, at, none))
     }
   }
 
@@ -67,7 +85,7 @@ pub fn scan<T>(items: [T], is_better: fn(T, T) -> Bool, ties: Ties) -> Standings
 
   Extents { reigns, territories } = find_extents(items, is_better, ties)
   shortcuts = find_shortcuts(territories)
-  Standings { size: items.size, reigns, territories, shortcuts }
+  Standings { size: items.size, reigns, territories, shortcuts, gaps: items.map(is_gap) }
 }
 
 data Extents { reigns: List<Stretch>, territories: List<Stretch> }
@@ -209,10 +227,17 @@ fn set_shortcut(edit shortcuts: [Link], at: Size, territories: [Stretch]) {
 }
 
 // Carries a scan on by one item, which is the last of these.
-fn Standings.extend<T>(edit self, items: [T], is_better: fn(T, T) -> Bool, ties: Ties) {
+fn Standings.extend<T>(
+  edit self,
+  items: [T],
+  is_better: fn(T, T) -> Bool,
+  ties: Ties,
+  is_gap: fn(T) -> Bool,
+) {
   require items.size == @size + 1
 
   claim @size == items.size
+  claim @gaps == old @gaps + [is_gap(items[old @size])]
   claim @only_end_reigns_of(old self)
   claim compare.calls.size + @comparisons_saved() <= (old self).comparisons_saved() + 3
   claim if is_strict_weak_order(items, is_better)
@@ -227,6 +252,7 @@ fn Standings.extend<T>(edit self, items: [T], is_better: fn(T, T) -> Bool, ties:
   proof shortcuts_last(@shortcuts, old @territories, @territories)
   @shortcuts.push(-1)
   set_shortcut(edit @shortcuts, at, @territories)
+  @gaps.push(is_gap(items[at]))
   @size = items.size
 }
 
@@ -262,7 +288,6 @@ pub fn lesser<T: Ordered>(a: T, b: T) -> Bool {
 }
 
 // Like greater, for readings that may be missing. Any real reading beats a gap, and two gaps tie.
-// So a gap is only a record before the first real reading, where there may be nothing to beat it.
 // A NaN isn't a gap. Beside one it panics wherever it is, so all of that reading is looked through.
 pub fn greater_with_gaps<T: Ordered>(a: T?, b: T?) -> Bool {
   require (a is some(x) and b is some(y) and (x > y or x <= y)) or (a == a and b == b)
@@ -280,6 +305,13 @@ pub fn lesser_with_gaps<T: Ordered>(a: T?, b: T?) -> Bool {
   rival = b else return true
   reading < rival
 }
+
+// An is_gap for optional readings. The comparisons above can't keep a gap that opens a series out
+// of the records, since there's nothing before it to beat it.
+pub fn is_missing<T>(reading: T?) -> Bool { reading is none }
+
+// The default is_gap.
+pub fn never_a_gap<T>(_item: T) -> Bool { false }
 
 // The position of the nearest earlier item that beats this one.
 pub fn Standings.before(self, at: Size) -> Size? {
@@ -306,12 +338,12 @@ pub fn Standings.reign(self, at: Size) -> Stretch {
   @reigns[at].cut_at(@size)
 }
 
-// The positions of the items that nothing earlier beats, in order. With :ties_count a record has
-// to better the one before it, and with :ties_ignored it's enough to equal it.
+// The positions of the items that nothing earlier beats, apart from gaps, in order. With
+// :ties_count a record has to better the one before it, and with :ties_ignored it may equal it.
 pub fn Standings.records(self) -> List<Size> {
-  claim every at in result { at < @size and @before(at) is none }
+  claim every at in result { at < @size and @is_record(at) }
   claim every at in 0..@size {
-    if @before(at) is none { result.has(at) }
+    if @is_record(at) { result.has(at) }
   }
 
   claim every next in 1..result.size { result[next - 1] < result[next] }
@@ -327,9 +359,9 @@ pub fn Standings.records(self) -> List<Size> {
 pub fn Standings.is_record(self, at: Size) -> Bool {
   require at < @size
 
-  claim result == (@before(at) is none)
+  claim result == (@before(at) is none and not @has_gap_at(at))
 
-  @reigns[at].start == 0
+  @reigns[at].start == 0 and not @gaps[at]
 }
 
 // The unbroken runs of records, in order. A record that stands alone is a streak of one.
@@ -454,6 +486,12 @@ pub spec fn Standings.are_right_for<T: Exact>(
   ties: Ties,
 ) -> Bool {
   follow_the_order(items, is_better, ties, @reigns, @territories)
+}
+
+pub spec fn Standings.has_gap_at(self, at: Int) -> Bool { 0 <= at < @size and @gaps[at] }
+
+pub spec fn Standings.have_the_gaps_of<T: Exact>(self, items: [T], is_gap: fn(T) -> Bool) -> Bool {
+  every at, item in items { @has_gap_at(at) == is_gap(item) }
 }
 
 // An item keeps its later neighbor for good, and one that had none can only gain the next item.

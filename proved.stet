@@ -5,7 +5,13 @@ part proofs/gaps, proofs/weighting
 
 // A generic function is only proved for the comparisons that it's given. This one stands for all of
 // them, valid or not: the items are labels, and `better` lists the pairs in which the first wins.
-pub fn scan_by_any_comparison(items: [Int], better: Set<(Int, Int)>, ties: Ties) -> Standings {
+// In the same way, `gaps` stands for every is_gap.
+pub fn scan_by_any_comparison(
+  items: [Int],
+  better: Set<(Int, Int)>,
+  gaps: Set<Int>,
+  ties: Ties,
+) -> Standings {
   claim never panics except [beats.refuse_unless_strict]
   claim terminates
 
@@ -16,21 +22,26 @@ pub fn scan_by_any_comparison(items: [Int], better: Set<(Int, Int)>, ties: Ties)
   claim look_up.calls.size == beats.compare.calls.size
   claim if succeeds { look_up.calls.size <= 3 * items.size }
 
-  beats.scan(items, (a, b) => look_up(better, a, b), ties)
+  beats.scan(items, (a, b) => look_up(better, a, b), ties, a => gaps.has(a))
 }
 
 // A claim can't count the calls of a closure, so the comparison needs a name.
 fn look_up(better: Set<(Int, Int)>, a: Int, b: Int) -> Bool { better.has((a, b)) }
 
 // A scan is only refused if its first item is better than itself, so a valid order never is.
-pub fn scan_without_refusal(items: [Int], better: Set<(Int, Int)>, ties: Ties) -> Standings {
+pub fn scan_without_refusal(
+  items: [Int],
+  better: Set<(Int, Int)>,
+  gaps: Set<Int>,
+  ties: Ties,
+) -> Standings {
   proved require items.size == 0
     or not better.has((items[0], items[0]))
     or is_strict_weak_order(items, (a, b) => better.has((a, b)))
 
   claim never panics
 
-  scan_by_any_comparison(items, better, ties)
+  scan_by_any_comparison(items, better, gaps, ties)
 }
 
 // Someone who writes >= is never given standings, unless there are no items to be wrong about.
@@ -44,6 +55,7 @@ pub fn scan_by_at_least(items: [Int], ties: Ties) -> Standings {
 pub fn leader_by_any_comparison(
   items: [Int],
   better: Set<(Int, Int)>,
+  gaps: Set<Int>,
   ties: Ties,
   stretch: Stretch,
 ) -> Size {
@@ -53,7 +65,7 @@ pub fn leader_by_any_comparison(
     beats.is_first_best(items, (a, b) => better.has((a, b)), result, stretch)
   }
 
-  scan_by_any_comparison(items, better, ties).leader(stretch)
+  scan_by_any_comparison(items, better, gaps, ties).leader(stretch)
 }
 
 // "The warmest since" is never a lie. This uses none of the package's definitions, so it would
@@ -82,6 +94,7 @@ pub fn tally_by_any_comparison(
   items: [Int],
   history_size: Size?,
   better: Set<(Int, Int)>,
+  gaps: Set<Int>,
   ties: Ties,
 ) -> Tally<Int> {
   require (history_size else 0) <= items.size
@@ -90,6 +103,7 @@ pub fn tally_by_any_comparison(
   claim terminates
   claim result.items == items and result.ties == ties
   claim result.is_right_under((a, b) => look_up(better, a, b))
+  claim result.standings.have_the_gaps_of(items, a => gaps.has(a))
 
   // It gives no answer if the first item is better than itself, however that arrives.
   claim items.size == 0 or not better.has((items[0], items[0]))
@@ -98,7 +112,7 @@ pub fn tally_by_any_comparison(
   claim if succeeds { look_up.calls.size <= 3 * items.size }
 
   var tally = if history_size is some(size) {
-    Tally.of(items[..size], (a, b) => look_up(better, a, b), ties)
+    Tally.of(items[..size], (a, b) => look_up(better, a, b), ties, a => gaps.has(a))
   } else {
     Tally<Int>.new(ties)
   }
@@ -106,32 +120,43 @@ pub fn tally_by_any_comparison(
   for at in (history_size else 0)..items.size {
     invariant tally.items == items[..at] and tally.ties == ties
     invariant tally.is_right_under((a, b) => look_up(better, a, b))
+    invariant tally.standings.have_the_gaps_of(tally.items, a => gaps.has(a))
     invariant at == 0 or not better.has((items[0], items[0]))
     invariant look_up.calls.size == beats.compare.calls.size
     invariant beats.compare.calls.size + tally.standings.comparisons_saved() <= 3 * at
 
-    _ = tally.add(items[at], (a, b) => look_up(better, a, b))
+    _ = tally.add(items[at], (a, b) => look_up(better, a, b), a => gaps.has(a))
   }
 
   tally
 }
 
 // A history is only refused if a scan of it would be.
-pub fn start_without_refusal(items: [Int], better: Set<(Int, Int)>, ties: Ties) -> Tally<Int> {
+pub fn start_without_refusal(
+  items: [Int],
+  better: Set<(Int, Int)>,
+  gaps: Set<Int>,
+  ties: Ties,
+) -> Tally<Int> {
   proved require items.size == 0 or not better.has((items[0], items[0]))
 
   claim never panics
 
-  Tally.of(items, (a, b) => look_up(better, a, b), ties)
+  Tally.of(items, (a, b) => look_up(better, a, b), ties, a => gaps.has(a))
 }
 
 // An addition is only refused if it's the first item, and is better than itself.
-pub fn add_without_refusal(edit tally: Tally<Int>, item: Int, better: Set<(Int, Int)>) -> Report {
+pub fn add_without_refusal(
+  edit tally: Tally<Int>,
+  item: Int,
+  better: Set<(Int, Int)>,
+  gaps: Set<Int>,
+) -> Report {
   proved require tally.items.size > 0 or not better.has((item, item))
 
   claim never panics
 
-  tally.add(item, (a, b) => look_up(better, a, b))
+  tally.add(item, (a, b) => look_up(better, a, b), a => gaps.has(a))
 }
 
 // A tally's standings are the very value that a scan returns, so no question can tell them apart.
@@ -139,6 +164,7 @@ pub fn tally_beside_a_scan(
   items: [Int],
   history_size: Size?,
   better: Set<(Int, Int)>,
+  gaps: Set<Int>,
   ties: Ties,
 ) -> (Standings, Standings) {
   require (history_size else 0) <= items.size
@@ -147,10 +173,17 @@ pub fn tally_beside_a_scan(
     identical(result.0, result.1)
   }
 
-  live = tally_by_any_comparison(items, history_size, better, ties).standings
-  scanned = beats.scan(items, (a, b) => look_up(better, a, b), ties)
+  live = tally_by_any_comparison(items, history_size, better, gaps, ties).standings
+  scanned = beats.scan(items, (a, b) => look_up(better, a, b), ties, a => gaps.has(a))
   proof if is_strict_weak_order(items, (a, b) => better.has((a, b))) {
-    beats.only_one_is_right(live, scanned, items, (a, b) => better.has((a, b)), ties)
+    beats.only_one_is_right(
+      live,
+      scanned,
+      items,
+      (a, b) => better.has((a, b)),
+      ties,
+      a => gaps.has(a),
+    )
   }
 
   (live, scanned)
@@ -162,6 +195,7 @@ pub fn report_on_a_feed(
   edit tally: Tally<Int>,
   feed: [Int],
   better: Set<(Int, Int)>,
+  gaps: Set<Int>,
 ) -> List<Report> {
   claim result.size == feed.size
   claim every turn, report in result {
@@ -179,7 +213,7 @@ pub fn report_on_a_feed(
         and tally.standings.are_ended_by(report.reigns_ended, report.at)
     }
 
-    reports.push(tally.add(item, (a, b) => look_up(better, a, b)))
+    reports.push(tally.add(item, (a, b) => look_up(better, a, b), a => gaps.has(a)))
   }
 
   reports
@@ -265,8 +299,8 @@ pub fn scan_with_gaps(readings: [Int?], goal: Goal, ties: Ties) -> Standings {
   claim every at, reading in readings { reading is not none or not result.is_record(at) }
 
   match goal {
-    :high => beats.scan(readings, beats.greater_with_gaps, ties)
-    :low => beats.scan(readings, beats.lesser_with_gaps, ties)
+    :high => beats.scan(readings, beats.greater_with_gaps, ties, beats.is_missing)
+    :low => beats.scan(readings, beats.lesser_with_gaps, ties, beats.is_missing)
   }
 }
 
@@ -318,7 +352,10 @@ pub fn scan_with_and_without_gaps(
 
 // A report never counts a day on which nothing was measured, as the record before or in a row.
 pub fn report_with_gaps(history: [Int?], today: Int?, ties: Ties) -> Report {
-  claim if today is none { result.records_in_a_row == 0 and result.record_before is none }
+  claim if today is none {
+    result.records_in_a_row == 0 and result.record_before is none
+  }
+
   claim if result.record_before is some(record) {
     record.at < history.size and history[record.at] is not none
   }
@@ -327,8 +364,8 @@ pub fn report_with_gaps(history: [Int?], today: Int?, ties: Ties) -> Report {
     if reading is none { result.records_in_a_row <= history.size - day }
   }
 
-  var tally = Tally.of(history, beats.greater_with_gaps, ties)
-  tally.add(today, beats.greater_with_gaps)
+  var tally = Tally.of(history, beats.greater_with_gaps, ties, beats.is_missing)
+  tally.add(today, beats.greater_with_gaps, beats.is_missing)
 }
 
 // A rolling high or low is never a gap if anything was measured, and is the earliest of the best.
@@ -345,8 +382,8 @@ pub fn leader_with_gaps(readings: [Int?], goal: Goal, ties: Ties, stretch: Stret
   }
 
   match goal {
-    :high => beats.scan(readings, beats.greater_with_gaps, ties).leader(stretch)
-    :low => beats.scan(readings, beats.lesser_with_gaps, ties).leader(stretch)
+    :high => beats.scan(readings, beats.greater_with_gaps, ties, beats.is_missing).leader(stretch)
+    :low => beats.scan(readings, beats.lesser_with_gaps, ties, beats.is_missing).leader(stretch)
   }
 }
 

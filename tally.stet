@@ -2,14 +2,14 @@
 
 part of beats
 
-// A closure can't be stored, so the comparison comes with each item. It has to be the same one.
+// A closure can't be stored, so is_better and is_gap come with each item. They mustn't change.
 pub type Tally<T> {
   // All the items so far, by position.
   pub readonly items: List<T>,
   pub readonly ties: Ties,
   // What a scan of those items would find. Ask it anything between additions, at no extra cost.
   pub readonly standings: Standings,
-  // The latest run of records, which is empty only if the tally is.
+  // The latest run of records, which is empty until there's a record.
   streak: Stretch,
 } where standings.size == items.size and streak.start <= streak.end <= items.size
   claim is_latest_streak(@standings, @streak, @standings.size)
@@ -18,11 +18,11 @@ pub type Tally<T> {
 pub data Report {
   // The new item's position.
   at: Size,
-  // The nearest earlier item that beats it, or none if it's a record.
+  // The nearest earlier item that beats it. If there's none, it's a record or a gap.
   beaten_by: Size?,
   // The items whose later neighbor it is, earliest first.
   reigns_ended: List<Size>,
-  // None unless it's a record, and isn't the first item.
+  // None unless it's a record, and isn't the first one.
   record_before: PastRecord?,
   // How many records in a row end with it, which is 0 if it isn't one.
   records_in_a_row: Size,
@@ -37,19 +37,25 @@ const no_streak = Stretch { start: 0, end: 0 }
 pub fn Tally.new(ties: Ties) -> Tally<T> {
   claim result.items.size == 0 and result.ties == ties
 
-  standings = Standings { size: 0, reigns: [], territories: [], shortcuts: [] }
+  standings = Standings { size: 0, reigns: [], territories: [], shortcuts: [], gaps: [] }
   Tally { items: [], ties, standings, streak: no_streak }
 }
 
 // A tally that's as if these items had been added in order. It refuses a comparison as scan does.
-pub fn Tally.of(take history: List<T>, is_better: fn(T, T) -> Bool, ties: Ties) -> Tally<T> {
+pub fn Tally.of(
+  take history: List<T>,
+  is_better: fn(T, T) -> Bool,
+  ties: Ties,
+  is_gap: fn(T) -> Bool = never_a_gap,
+) -> Tally<T> {
   claim terminates
   claim identical(result.items, old history) and result.ties == ties
   claim compare.calls.size + result.standings.comparisons_saved() <= 3 * result.items.size
   claim result.is_right_under(is_better)
+  claim result.standings.have_the_gaps_of(result.items, is_gap)
   claim result.items.size == 0 or not is_better(result.items[0], result.items[0])
 
-  standings = scan(history, is_better, ties)
+  standings = scan(history, is_better, ties, is_gap)
   streak = standings.latest_streak()
   Tally { items: history, ties, standings, streak }
 }
@@ -63,18 +69,27 @@ fn Standings.latest_streak(self) -> Stretch {
 
 // Gives an item the next position. It panics if this is the first item, and is better than itself.
 // One addition may be slow, but n of them take time in proportion to n.
-pub fn Tally.add(edit self, take item: T, is_better: fn(T, T) -> Bool) -> Report {
+pub fn Tally.add(
+  edit self,
+  take item: T,
+  is_better: fn(T, T) -> Bool,
+  is_gap: fn(T) -> Bool = never_a_gap,
+) -> Report {
   claim terminates
   claim identical(@items, old @items + [old item]) and @ties == old @ties
   claim compare.calls.size + @standings.comparisons_saved()
     <= (old @standings).comparisons_saved() + 3
   claim if (old self).is_right_under(is_better) { @is_right_under(is_better) }
+  claim if (old @standings).have_the_gaps_of(old @items, is_gap) {
+    @standings.have_the_gaps_of(@items, is_gap)
+  }
+
   claim if @items.size == 1 { not is_better(@items[0], @items[0]) }
   claim result.at == (old @items).size and result.agrees_with(@standings)
   claim @standings.only_end_reigns_of(old @standings)
 
   @items.push(item)
-  @standings.extend(@items, is_better, @ties)
+  @standings.extend(@items, is_better, @ties, is_gap)
   @standings.report_on_latest(edit @streak)
 }
 
@@ -158,7 +173,8 @@ pub spec fn Report.agrees_with(self, standings: Standings) -> Bool {
   first_in_a_row = @at + 1 - @records_in_a_row
   @beaten_by == standings.before(@at)
     and standings.are_ended_by(@reigns_ended, @at)
-    and (@record_before is not none) == (@at > 0 and standings.is_record(@at))
+    and (@record_before is not none)
+      == (standings.is_record(@at) and any at in 0..@at { standings.is_record(at) })
     and (if @record_before is some(record) {
       record.at < @at
         and record.stood_for == @at - record.at
@@ -179,17 +195,17 @@ pub spec fn Standings.are_ended_by(self, ended: [Size], later: Size) -> Bool {
     and every next in 1..ended.size { ended[next - 1] < ended[next] }
 }
 
-// This is the last run of records among the first `size` items.
+// This is the last run of records among the first `size` items, or no_streak if they have none.
 //
 // A type's claim or a `proved require` mustn't call ordinary code, such as is_record. An importer
 // doesn't take that to return, and then can't use any of the package's claims under a `must` line.
 spec fn is_latest_streak(standings: Standings, streak: Stretch, size: Int) -> Bool {
-  if size == 0 { return streak == no_streak }
-  streak.start < streak.end <= size <= standings.size
+  (streak == no_streak or streak.start < streak.end)
+    and streak.end <= size <= standings.size
     and (streak.start == 0 or not standings.has_record_at(streak.start - 1))
     and every at in streak.start..size { standings.has_record_at(at) == (at < streak.end) }
 }
 
 spec fn Standings.has_record_at(self, at: Int) -> Bool {
-  0 <= at < @size and @reigns[at].start == 0
+  0 <= at < @size and @reigns[at].start == 0 and not @gaps[at]
 }

@@ -129,9 +129,11 @@ internal proof fn only_one_is_right<T: Exact>(
   items: [T],
   is_better: fn(T, T) -> Bool,
   ties: Ties,
+  is_gap: fn(T) -> Bool,
 ) {
   require a.size == items.size, a.are_right_for(items, is_better, ties)
   require b.size == items.size, b.are_right_for(items, is_better, ties)
+  require a.have_the_gaps_of(items, is_gap), b.have_the_gaps_of(items, is_gap)
 
   claim identical(a, b)
 

@@ -1,6 +1,6 @@
 // Scans and tallies millions of readings with gaps. Each series takes about a second at most, and
 // would take minutes if an item searched through the gaps, or a comparison copied a reading.
-import beats { Stretch, Tally, Ties, greater_with_gaps, lesser_with_gaps }
+import beats { Stretch, Tally, Ties, greater_with_gaps, is_missing, lesser_with_gaps }
 import tasks
 
 const size = 2_000_000
@@ -9,6 +9,7 @@ fn main() {
   limits = tasks.Limits { cpu: :total(10s) }
   for ties in Ties.all {
     tasks.isolated(limits: limits, () => try_one_long_outage(ties))
+    tasks.isolated(limits: limits, () => try_a_late_start(ties))
     tasks.isolated(limits: limits, () => try_weekdays(ties))
     tasks.isolated(limits: limits, () => try_a_long_text(ties))
   }
@@ -34,6 +35,17 @@ fn try_one_long_outage(ties: Ties) {
 
   lows = beats.scan(days, (a, b) => lesser_with_gaps(a.reading, b.reading), ties)
   confirm(lows.after(0) == size - 1 and lows.records() == [0, size - 1], "lows")
+}
+
+fn try_a_late_start(ties: Ties) {
+  var tally = Tally<Int?>.new(ties)
+  for _ in 0..size {
+    confirm(tally.add(none, lesser_with_gaps, is_missing).records_in_a_row == 0, "an opening gap")
+  }
+
+  report = tally.add(5, lesser_with_gaps, is_missing)
+  confirm(report.record_before is none and report.records_in_a_row == 1, "the first reading")
+  confirm(beats.scan(tally.items, lesser_with_gaps, ties, is_missing).records() == [size], "a scan")
 }
 
 // The price falls on five days of the week, and is missing on the other two.

@@ -94,10 +94,10 @@ fn ask_everything<T>(items: [T], standings: Standings) {
   for streak in standings.record_streaks() { _ = items[standings.leader(streak)] }
 }
 
-fn scan_and_tally<T: Copy>(items: [T], is_better: fn(T, T) -> Bool) {
-  var tally = Tally.of(items, is_better, :ties_count)
+fn scan_and_tally<T: Copy>(items: [T], is_better: fn(T, T) -> Bool, is_gap: fn(T) -> Bool) {
+  var tally = Tally.of(items, is_better, :ties_count, is_gap)
   for item in items {
-    report = tally.add(item, is_better)
+    report = tally.add(item, is_better, is_gap)
     ask_about(tally.items, tally.standings, report.at)
     for topped in report.reigns_ended { _ = tally.items[topped] }
     if report.beaten_by is some(rival) { _ = tally.items[rival] }
@@ -106,16 +106,16 @@ fn scan_and_tally<T: Copy>(items: [T], is_better: fn(T, T) -> Bool) {
 
   ask_everything(tally.items, tally.standings)
   ask_everything(tally.items, tally.snapshot())
-  ask_everything(items, beats.scan(items, is_better, :ties_ignored))
+  ask_everything(items, beats.scan(items, is_better, :ties_ignored, is_gap))
   Console.print("{tally.standings.records()}")
 }
 
 fn main() {
-  scan_and_tally([5, 3, 7], beats.greater)
-  scan_and_tally<Text?>(["plum", none, "fig"], beats.lesser_with_gaps)
-  scan_and_tally([1.5, 2.5], (a, b) => a > b)
+  scan_and_tally([5, 3, 7], beats.greater, beats.never_a_gap)
+  scan_and_tally<Text?>(["plum", none, "fig"], beats.lesser_with_gaps, beats.is_missing)
+  scan_and_tally([1.5, 2.5], (a, b) => a > b, price => price == 0.0)
   days = [Day { date: "May 1", close: 2.5 }, Day { date: "May 2", close: none }]
-  scan_and_tally(days, (a, b) => (a.close else 0.0) > (b.close else 0.0))
+  scan_and_tally(days, (a, b) => (a.close else 0.0) > (b.close else 0.0), day => day.close is none)
   Console.print("{beats.largest_block([Bar { height: 9, width: 4 }])?.area() else 0}")
 }
 END

@@ -1,11 +1,13 @@
 import beats { PastRecord, Report, Standings, Stretch, Tally, Ties }
-import beats { greater_with_gaps, lesser_with_gaps }
+import beats { greater_with_gaps, is_missing, lesser_with_gaps }
 
 fn highs(readings: [Int?], ties: Ties) -> Standings {
-  beats.scan(readings, greater_with_gaps, ties)
+  beats.scan(readings, greater_with_gaps, ties, is_missing)
 }
 
-fn lows(readings: [Int?], ties: Ties) -> Standings { beats.scan(readings, lesser_with_gaps, ties) }
+fn lows(readings: [Int?], ties: Ties) -> Standings {
+  beats.scan(readings, lesser_with_gaps, ties, is_missing)
+}
 
 fn neighbors(standings: Standings, at: Size) -> (Size?, Size?) {
   (standings.before(at), standings.after(at))
@@ -96,7 +98,7 @@ test "a tally's first record is its first real reading" {
   ties = each(Ties.all)
   var tally = Tally<Int?>.new(ties)
   readings: List<Int?> = [none, none, none, 5, none, 7]
-  reports = readings.map(reading => tally.add(reading, greater_with_gaps))
+  reports = readings.map(reading => tally.add(reading, greater_with_gaps, is_missing))
   expect reports.map(report => report.records_in_a_row) == [0, 0, 0, 1, 0, 1]
   expect reports[..5].all(report => report.record_before is none)
   expect reports[5].record_before == PastRecord { at: 3, stood_for: 2 }
@@ -107,8 +109,8 @@ test "a tally's first record is its first real reading" {
 
 test "a history of nothing but gaps holds no record to break" {
   ties = each(Ties.all)
-  var tally = Tally<Int?>.of([none, none], lesser_with_gaps, ties)
-  reports = [9, 7, 7].map(reading => tally.add(reading, lesser_with_gaps))
+  var tally = Tally<Int?>.of([none, none], lesser_with_gaps, ties, is_missing)
+  reports = [9, 7, 7].map(reading => tally.add(reading, lesser_with_gaps, is_missing))
   records = reports.map(report => (report.record_before, report.records_in_a_row))
   expect records[0] == (none, 1)
   expect records[1] == (PastRecord { at: 2, stood_for: 1 }, 2)
@@ -128,6 +130,27 @@ test "a trailing gap is unbeaten, and isn't a record" {
   standings = highs([9, 5, none], each(Ties.all))
   expect standings.records() == [0]
   expect standings.unbeaten() == [0, 1, 2]
+}
+
+test "a scan or a tally that isn't told of gaps treats an opening one as any other item" {
+  readings: List<Int?> = [none, none, 3, none, 4]
+  expect beats.scan(readings, greater_with_gaps, :ties_count).records() == [0, 2, 4]
+  expect beats.scan(readings, greater_with_gaps, :ties_ignored).records() == [0, 1, 2, 4]
+
+  var tally = Tally<Int?>.new(each(Ties.all))
+  expect tally.add(none, greater_with_gaps) == row(0, none, [], none, 1)
+  expect tally.add(3, greater_with_gaps) == row(1, none, [0], PastRecord { at: 0, stood_for: 1 }, 2)
+  expect tally.add(none, greater_with_gaps) == row(2, 1, [], none, 0)
+}
+
+test "a gap isn't a record even if the comparison lets it win, and it keeps its neighbors" {
+  ties = each(Ties.all)
+  var tally = Tally<Int>.new(ties)
+  levels = [1, 99, 100]
+  reports = levels.map(level => tally.add(level, beats.greater, item => item == 99))
+  expect reports[1] == row(1, none, [0], none, 0)
+  expect reports[2] == row(2, none, [1], PastRecord { at: 0, stood_for: 2 }, 1)
+  expect beats.scan(levels, beats.greater, ties, item => item == 99).records() == [0, 2]
 }
 
 type Usd = Decimal(2)
@@ -174,6 +197,27 @@ test "the reading can be a field of the caller's own type" {
   }
 
   expect tally.standings.records() == [0, 1]
+}
+
+data Session { date: Text, close: F64? }
+
+fn closes_higher(a: Session, b: Session) -> Bool { greater_with_gaps(a.close, b.close) }
+
+test "a gap can be an item of the caller's own type, with a field missing" {
+  ties = each(Ties.all)
+  closes: List<F64?> = [none, 100.0, 101.5, none, 99.0]
+  days = List.filled_by(5, at => Session { date: "January {at + 1}", close: closes[at] })
+  scanned = beats.scan(days, closes_higher, ties, day => day.close is none)
+
+  var tally = Tally<Session>.new(ties)
+  for today in days {
+    _ = tally.add(today, closes_higher, day => day.close is none)
+  }
+
+  for standings in [scanned, tally.standings, tally.snapshot()] {
+    expect standings.records() == [1, 2]
+    expect standings.record_streaks() == [Stretch { start: 1, end: 3 }]
+  }
 }
 
 // There are few levels, so that generated lists are full of ties.
@@ -236,10 +280,10 @@ fn expect_plain_report(report: Report, scanned: Standings) {
 }
 
 fn expect_plain_answers(readings: [Int?], history_size: Size, goal: Goal, ties: Ties) {
-  scanned = beats.scan(readings, (a, b) => is_better(a, b, goal), ties)
-  var tally = Tally.of(readings[..history_size], (a, b) => is_better(a, b, goal), ties)
+  scanned = beats.scan(readings, (a, b) => is_better(a, b, goal), ties, is_missing)
+  var tally = Tally.of(readings[..history_size], (a, b) => is_better(a, b, goal), ties, is_missing)
   for reading in readings[history_size..] {
-    expect_plain_report(tally.add(reading, (a, b) => is_better(a, b, goal)), scanned)
+    expect_plain_report(tally.add(reading, (a, b) => is_better(a, b, goal), is_missing), scanned)
   }
 
   for standings in [scanned, tally.standings] {
