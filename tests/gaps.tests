@@ -153,6 +153,21 @@ test "a gap isn't a record even if the comparison lets it win, and it keeps its 
   expect beats.scan(levels, beats.greater, ties, item => item == 99).records() == [0, 2]
 }
 
+test "is_gap is asked about each item once" {
+  var asked = List<Int>()
+  var tally = Tally.of([2, 1], beats.greater, each(Ties.all), item => {
+    asked.push(item)
+    false
+  })
+
+  _ = tally.add(3, beats.greater, item => {
+    asked.push(item)
+    false
+  })
+
+  expect asked == [2, 1, 3]
+}
+
 type Usd = Decimal(2)
 
 data Version { major: Int, minor: Int }
