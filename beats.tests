@@ -182,6 +182,22 @@ test "a tied stretch goes to the earliest of its best items" {
   expect List.filled_by(4, at => standings.stretches_led(at)) == [1, 6, 2, 1]
 }
 
+test "weighting the items by the stretches that they lead adds up the lows of all stretches" {
+  levels = [3, 1, 2, 4]
+  lows = scan(levels, lesser, each(Ties.all))
+  expect List.filled_by(4, at => lows.stretches_led(at)) == [1, 6, 2, 1]
+
+  var weighted: i128 = 0, sum_of_lows = 0
+  for at, level in levels {
+    weighted += level * lows.stretches_led(at)
+    for end in at + 1..=4 {
+      sum_of_lows += levels[at..end].min() else panic("an empty stretch")
+    }
+  }
+
+  expect weighted == 17 and sum_of_lows == 17
+}
+
 test "the lead changes only when a better item comes" {
   standings = scan([1, 3, 3, 2, 5, 5, 4, 6], greater, each(Ties.all))
   for (start, end, leader) in [(0, 4, 1), (2, 4, 2), (3, 4, 3), (0, 7, 4), (5, 7, 5), (0, 8, 7)] {

@@ -40,6 +40,12 @@ test "the largest lengths give an exact area, and a wider profile is refused" {
   expect "{TooWide {}}" == "the bars' widths add up to more than an Int can hold"
 }
 
+test "a profile that's too wide is refused even if it has no area" {
+  most = Int.max_value()
+  expect largest_block(profile([(0, most)])) is none
+  expect largest_block(profile([(0, most), (0, 1)])) fails TooWide {}
+}
+
 // The slow model cuts the bars into columns of width 1, and tries every run of those.
 fn expect_plain_block(bars: [Bar]) {
   columns = bars.flat_map(bar => List.filled(bar.width, bar.height))

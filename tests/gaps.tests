@@ -86,6 +86,15 @@ test "a stretch of nothing but gaps is led by its first" {
   expect lows([none, none], each(Ties.all)).leader(Stretch { start: 0, end: 2 }) == 0
 }
 
+test "a gap leads only the stretches that have no real reading" {
+  ties = each(Ties.all)
+  readings: List<Int?> = [none, 4, none, none, 4]
+  for standings in [highs(readings, ties), lows(readings, ties)] {
+    expect List.filled_by(5, at => standings.stretches_led(at)) == [1, 8, 2, 1, 3]
+    expect standings.territory(2) == Stretch { start: 2, end: 4 }
+  }
+}
+
 test "a gap that opens the series isn't a record" {
   ties = each(Ties.all)
   standings = highs([none, none, none, 5, none, 7], ties)
@@ -105,6 +114,12 @@ test "a tally's first record is its first real reading" {
 
   ended: List<Size> = if ties is :ties_count { [2] } else { [0, 1, 2] }
   expect reports[3].reigns_ended == ended
+}
+
+test "a gap that ends a history breaks its streak, and leaves its record standing" {
+  var tally = Tally<Int?>.of([1, 2, none], greater_with_gaps, each(Ties.all), is_missing)
+  expect tally.add(3, greater_with_gaps, is_missing)
+    == row(3, none, [1, 2], PastRecord { at: 1, stood_for: 2 }, 1)
 }
 
 test "a history of nothing but gaps holds no record to break" {
@@ -151,6 +166,18 @@ test "a gap isn't a record even if the comparison lets it win, and it keeps its 
   expect reports[1] == row(1, none, [0], none, 0)
   expect reports[2] == row(2, none, [1], PastRecord { at: 0, stood_for: 2 }, 1)
   expect beats.scan(levels, beats.greater, ties, item => item == 99).records() == [0, 2]
+}
+
+test "an item that only a gap beats isn't a record either" {
+  ties = each(Ties.all)
+  scanned = beats.scan([1, 99, 50, 100], beats.greater, ties, item => item == 99)
+  expect scanned.records() == [0, 3]
+  expect scanned.before(2) == 1
+
+  var tally = Tally.of([1, 99], beats.greater, ties, item => item == 99)
+  expect tally.add(50, beats.greater, item => item == 99) == row(2, 1, [], none, 0)
+  expect tally.add(100, beats.greater, item => item == 99)
+    == row(3, none, [1, 2], PastRecord { at: 0, stood_for: 3 }, 1)
 }
 
 test "is_gap is asked about each item once" {

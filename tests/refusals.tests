@@ -163,6 +163,20 @@ test "only the first item is compared with itself" {
   expect was_refused == (odd_one == 0)
 }
 
+fn at_least_with_gaps(a: Int?, b: Int?) -> Bool {
+  if a is some(reading) and b is some(rival) { reading >= rival } else { a is not none }
+}
+
+test ">= between real readings is refused, unless a gap opens the series" {
+  ties = each(Ties.all)
+  expect does_panic(() => {
+    _ = beats.scan<Int?>([5, none, 5], at_least_with_gaps, ties, beats.is_missing)
+  })
+
+  expect runtime.last_stop() is some(stop) and stop.message.contains("has to be strict")
+  expect beats.scan<Int?>([none, 5, 5], at_least_with_gaps, ties, beats.is_missing).size == 3
+}
+
 test "an empty list calls no comparison, and isn't refused" {
   var comparisons = 0
   standings = beats.scan(List<Int>(), (a, b) => {

@@ -73,6 +73,15 @@ test "later additions don't change a snapshot" {
   expect_same_answers(snapshot, beats.scan([1, 3, 3, 2], greater, ties))
 }
 
+test "a tally and its copy carry on apart" {
+  var original = Tally.of([5, 3], greater, each(Ties.all))
+  var copied = copy original
+  expect original.add(9, greater).reigns_ended == [0, 1]
+  expect copied.add(1, greater).reigns_ended.is_empty()
+  expect original.standings.unbeaten() == [2]
+  expect copied.standings.unbeaten() == [0, 1, 2]
+}
+
 data Quote { venue: Text, note: Str, price: F64 }
 
 test "items can be of the caller's own type, even one that borrows" {
