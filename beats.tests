@@ -1,9 +1,5 @@
 import random
-import sim
-import tasks
-
-// There are few levels, so that generated lists are full of ties.
-type Level = Int where 0 <= it <= 4
+import ./tests/helpers { Level, does_panic, every_ranking, next_answer }
 
 fn all_before(standings: Standings) -> List<Size?> {
   List.filled_by(standings.size, at => standings.before(at))
@@ -75,12 +71,7 @@ fn expect_plain_neighbors(levels: [Int], ties: Ties) {
 // Every way to rank up to six items, ties included, and the empty list too.
 fn short_lists() -> List<List<Int>> {
   var lists = List<List<Int>>()
-  for size in 0..=6 {
-    for code in 0..size.pow(size) {
-      lists.push(List.filled_by(size, at => code / size.pow(at) % size))
-    }
-  }
-
+  for size in 0..=6 { lists.append(every_ranking(size)) }
   lists
 }
 
@@ -123,11 +114,7 @@ test "a comparison that changes its mind gets no more calls, and each stretch st
   ties = each(Ties.all)
   for answers in 0..(1 << 15) by 2 {
     var comparisons = 0
-    standings = scan([0; 5], (_, _) => {
-      comparisons += 1
-      ((answers >> (comparisons - 1)) & 1) == 1
-    }, ties)
-
+    standings = scan([0; 5], (_, _) => next_answer(answers, edit comparisons), ties)
     expect comparisons <= 15
     var credits = List.filled(5, 0)
     for start in 0..5 {
@@ -249,14 +236,8 @@ test "each stretch of a rough hill is credited once" (seed: u64, ties: Ties) {
 }
 
 test "a NaN anywhere in a list stops the scan" {
-  sim.allow_panics(2)
   var readings = [1.0, 3.0, 2.0]
   readings[each(0..3)] = 0.0 / 0.0
-  expect tasks.isolated(() => scan(readings, greater, :ties_count).size) fails tasks.StopReport {
-    ..,
-  }
-
-  expect tasks.isolated(() => scan(readings, lesser, :ties_count).size) fails tasks.StopReport {
-    ..,
-  }
+  expect does_panic(() => { _ = scan(readings, greater, :ties_count) })
+  expect does_panic(() => { _ = scan(readings, lesser, :ties_count) })
 }

@@ -1,4 +1,5 @@
 import beats { Bar, Block, Stretch, TooWide, largest_block }
+import ./helpers { Level, every_series }
 
 fn profile(heights_and_widths: [(Int, Int)]) -> List<Bar> {
   heights_and_widths.map(((height, width)) => Bar { height, width })
@@ -72,17 +73,12 @@ fn expect_plain_block(bars: [Bar]) {
   expect bars[block.bars.start..block.bars.end].sum(bar => Int(bar.width)) == block.width
 }
 
-type Small = Int where 0 <= it <= 4
-
-test "it finds the leftmost, then tallest, of the largest blocks" (pairs: List<(Small, Small)>) {
+test "it finds the leftmost, then tallest, of the largest blocks" (pairs: List<(Level, Level)>) {
   expect_plain_block(pairs.map(((height, width)) => Bar { height, width }))
 }
 
 // Generated profiles seldom have two largest blocks at the same edge, so this tries them all.
 test "it matches the model on every short profile" {
   kinds = List.filled_by(15, kind => Bar { height: kind / 3, width: kind % 3 })
-  size = each(0..=4)
-  for code in 0..kinds.size.pow(size) {
-    expect_plain_block(List.filled_by(size, at => kinds[code / kinds.size.pow(at) % kinds.size]))
-  }
+  for bars in every_series(kinds, each(0..=4)) { expect_plain_block(bars) }
 }

@@ -1,5 +1,6 @@
 import beats { PastRecord, Report, Standings, Stretch, Tally, Ties }
 import beats { greater_with_gaps, is_missing, lesser_with_gaps }
+import ./helpers { every_series, row }
 
 fn highs(readings: [Int?], ties: Ties) -> Standings {
   beats.scan(readings, greater_with_gaps, ties, is_missing)
@@ -11,16 +12,6 @@ fn lows(readings: [Int?], ties: Ties) -> Standings {
 
 fn neighbors(standings: Standings, at: Size) -> (Size?, Size?) {
   (standings.before(at), standings.after(at))
-}
-
-fn row(
-  at: Size,
-  beaten_by: Size?,
-  reigns_ended: [Size],
-  record_before: PastRecord?,
-  records_in_a_row: Size,
-) -> Report {
-  Report { at, beaten_by, reigns_ended, record_before, records_in_a_row }
 }
 
 test "a gap keeps its position, and a reign runs on through it" {
@@ -262,8 +253,8 @@ test "a gap can be an item of the caller's own type, with a field missing" {
   }
 }
 
-// There are few levels, so that generated lists are full of ties.
-type Level = Int where -2 <= it <= 2
+// Few levels make many ties. They lie on both sides of 0, to catch a gap that's taken for 0.
+type SignedLevel = Int where -2 <= it <= 2
 
 type Goal = high | low
 
@@ -339,16 +330,15 @@ test "gaps change nothing for the real readings, in every short series of three 
   ties = each(Ties.all)
   choices: List<Int?> = [none, -1, 0, 1]
   for size in 0..=6 {
-    for code in 0..4.pow(size) {
-      readings = List.filled_by(size, at => choices[code / 4.pow(at) % 4])
+    for readings in every_series(choices, size) {
       for history_size in 0..=size { expect_plain_answers(readings, history_size, goal, ties) }
     }
   }
 }
 
 test "gaps change nothing for the real readings" (
-  history: List<Level?>,
-  feed: List<Level?>,
+  history: List<SignedLevel?>,
+  feed: List<SignedLevel?>,
   goal: Goal,
   ties: Ties,
 ) {

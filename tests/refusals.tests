@@ -2,14 +2,7 @@
 // the values just inside the limit, so that refusing too much fails it too.
 import beats { Bar, Standings, Stretch, Tally, Ties }
 import runtime
-import sim
-import tasks
-
-fn does_panic(call: concurrent fn()) -> Bool {
-  sim.allow_panics(1)
-  tasks.isolated(call) catch stop { return stop.reason is :panic }
-  false
-}
+import ./helpers { does_panic, every_series }
 
 type Source = scan | tally
 
@@ -120,11 +113,7 @@ Sample is Ordered
 test "two real readings are refused exactly when a NaN comes before their order is settled" {
   choices = [1.0, 2.0, 0.0 / 0.0]
   var lists = List<List<F64>>()
-  for size in 0..=3 {
-    for code in 0..3.pow(size) {
-      lists.push(List.filled_by(size, at => choices[code / 3.pow(at) % 3]))
-    }
-  }
+  for size in 0..=3 { lists.append(every_series(choices, size)) }
 
   a = lists[each(0..lists.size)]
   for b in lists {

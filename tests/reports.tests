@@ -1,17 +1,5 @@
 import beats { PastRecord, Report, Stretch, Tally, Ties, greater, lesser }
-
-// There are few levels, so that generated lists are full of ties.
-type Level = Int where 0 <= it <= 4
-
-fn row(
-  at: Size,
-  beaten_by: Size?,
-  reigns_ended: [Size],
-  record_before: PastRecord?,
-  records_in_a_row: Size,
-) -> Report {
-  Report { at, beaten_by, reigns_ended, record_before, records_in_a_row }
-}
+import ./helpers { Level, every_ranking, row }
 
 test "each addition says what it beat" {
   var tally = Tally<Int>.new(:ties_ignored)
@@ -87,10 +75,7 @@ fn expect_plain_reports(history: [Int], feed: [Int], ties: Ties) {
 test "reports match a plain search, on every way to rank five items" {
   ties = each(Ties.all)
   known = each(0..5)
-  for code in 0..5.pow(5) {
-    levels = List.filled_by(5, at => code / 5.pow(at) % 5)
-    expect_plain_reports(levels[..known], levels[known..], ties)
-  }
+  for levels in every_ranking(5) { expect_plain_reports(levels[..known], levels[known..], ties) }
 }
 
 test "reports match a plain search" (history: List<Level>, feed: List<Level>, ties: Ties) {

@@ -1,7 +1,5 @@
 import beats { Standings, Stretch, Tally, Ties, greater }
-
-// There are few levels, so that generated lists are full of ties.
-type Level = Int where 0 <= it <= 4
+import ./helpers { Level, every_ranking, next_answer }
 
 fn expect_same_answers(live: Standings, scanned: Standings) {
   expect live.size == scanned.size
@@ -37,10 +35,7 @@ fn expect_to_keep_up(history: [Int], feed: [Int], ties: Ties) {
 test "a tally keeps up with a scan, on every way to rank five items" {
   ties = each(Ties.all)
   known = each(0..5)
-  for code in 0..5.pow(5) {
-    levels = List.filled_by(5, at => code / 5.pow(at) % 5)
-    expect_to_keep_up(levels[..known], levels[known..], ties)
-  }
+  for levels in every_ranking(5) { expect_to_keep_up(levels[..known], levels[known..], ties) }
 }
 
 test "a tally keeps up with a scan" (history: List<Level>, feed: List<Level>, ties: Ties) {
@@ -129,9 +124,4 @@ test "a comparison that changes its mind gets no more calls, and the answers of 
     scanned = beats.scan([0; 4], (_, _) => next_answer(answers, edit comparisons), ties)
     expect_same_answers(tally.standings, scanned)
   }
-}
-
-fn next_answer(answers: Int, edit comparisons: Int) -> Bool {
-  comparisons += 1
-  ((answers >> (comparisons - 1)) & 1) == 1
 }
