@@ -2,6 +2,7 @@
 // would take minutes if an item searched through the gaps, or a comparison copied a reading.
 import beats { Stretch, Tally, Ties, greater_with_gaps, is_missing, lesser_with_gaps }
 import tasks
+import ./helpers { confirm }
 
 const size = 2_000_000
 
@@ -13,10 +14,6 @@ fn main() {
     tasks.isolated(limits: limits, () => try_weekdays(ties))
     tasks.isolated(limits: limits, () => try_a_long_text(ties))
   }
-}
-
-fn confirm(holds: Bool, what: Str) {
-  if not holds { panic("wrong on a series with gaps: {what}") }
 }
 
 // The float is in a record, as in the demo. `stet prove` proves scan's claims again for the items

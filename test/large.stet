@@ -2,12 +2,9 @@
 // if any call searched outward from each item.
 import beats { Bar, Stretch, Ties }
 import tasks
+import ./helpers { confirm }
 
 const size = 2_000_000
-
-fn confirm(holds: Bool, what: Str) {
-  if not holds { panic("wrong at full size: {what}") }
-}
 
 // The work takes about a second. Without a limit, a slow call would only stall the script.
 fn main() {

@@ -3,6 +3,7 @@
 // the items so far, or copied them.
 import beats { PastRecord, Standings, Stretch, Tally, Ties, greater }
 import tasks
+import ./helpers { confirm }
 
 const size = 1_000_000
 const window = 100_000
@@ -15,10 +16,6 @@ fn main() {
     tasks.isolated(limits: limits, () => try_flat(ties))
     tasks.isolated(limits: limits, () => try_falling_after_a_rise(ties))
   }
-}
-
-fn confirm(holds: Bool, what: Str) {
-  if not holds { panic("wrong on a live feed: {what}") }
 }
 
 fn last_window(standings: Standings) -> Stretch {
