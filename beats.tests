@@ -1,5 +1,6 @@
+// A scan, and the questions that its standings answer. The other subjects have files in tests/.
 import random
-import ./tests/helpers { Level, does_panic, every_ranking, next_answer }
+import ./tests/helpers { Level, every_ranking, next_answer }
 
 fn all_before(standings: Standings) -> List<Size?> {
   List.filled_by(standings.size, at => standings.before(at))
@@ -36,11 +37,6 @@ test "a reign runs through the ties that are ignored" {
 test "items that differ can still tie" {
   standings = scan(["fig", "plum", "pear", "quince"], (a, b) => a.size > b.size, :ties_count)
   expect all_after(standings) == [1, 2, 3, none]
-}
-
-test "infinities are ordered, and the two zeros tie" {
-  standings = scan([F64.infinity(), 0.0, -F64.infinity(), -0.0], greater, :ties_count)
-  expect all_after(standings) == [none, 3, 3, none]
 }
 
 test "an item that's only equaled stays unbeaten if ties are ignored" {
@@ -233,11 +229,4 @@ test "each stretch of a trend with dips and ties is credited once" (seed: u64, t
 test "each stretch of a rough hill is credited once" (seed: u64, ties: Ties) {
   var rng = random.new(seed)
   expect_plain_credits(List.filled_by(120, at => rng.below(4) - (at - 40).abs()), ties)
-}
-
-test "a NaN anywhere in a list stops the scan" {
-  var readings = [1.0, 3.0, 2.0]
-  readings[each(0..3)] = 0.0 / 0.0
-  expect does_panic(() => { _ = scan(readings, greater, :ties_count) })
-  expect does_panic(() => { _ = scan(readings, lesser, :ties_count) })
 }

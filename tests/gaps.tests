@@ -1,3 +1,4 @@
+// Scans and tallies of series with gaps. The comparisons themselves are in comparisons.tests.
 import beats { PastRecord, Report, Standings, Stretch, Tally, Ties }
 import beats { greater_with_gaps, is_missing, lesser_with_gaps }
 import ./helpers { every_series, row }
@@ -55,21 +56,6 @@ test "a tally reports on gaps, and counts them in how long a record stood" {
   expect tally.add(none, lesser_with_gaps) == row(4, 3, [], none, 0)
   expect tally.add(6, lesser_with_gaps)
     == row(5, none, [1, 3, 4], PastRecord { at: 1, stood_for: 4 }, 1)
-}
-
-test "the worst real value isn't taken for a gap" {
-  ties = each(Ties.all)
-  coldest: List<F64?> = [0.0, none, -F64.infinity(), none]
-  hottest: List<F64?> = [0.0, none, F64.infinity(), none]
-  for standings in [
-    beats.scan(coldest, greater_with_gaps, ties),
-    beats.scan(hottest, lesser_with_gaps, ties),
-    highs([0, none, Int.min_value(), none], ties),
-    lows([0, none, Int.max_value(), none], ties),
-  ] {
-    expect neighbors(standings, 2) == (0, none)
-    expect standings.leader(Stretch { start: 1, end: 4 }) == 2
-  }
 }
 
 test "a stretch of nothing but gaps is led by its first" {
@@ -184,32 +170,6 @@ test "is_gap is asked about each item once" {
   })
 
   expect asked == [2, 1, 3]
-}
-
-type Usd = Decimal(2)
-
-data Version { major: Int, minor: Int }
-Version is Ordered
-
-fn expect_to_rank<T: Ordered + Copy>(low: T, high: T) {
-  expect beats.greater(high, low)
-
-  readings: List<T?> = [low, none, high, none, low]
-  expect beats.scan(readings, greater_with_gaps, :ties_ignored).records() == [0, 2]
-  expect beats.scan(readings, lesser_with_gaps, :ties_ignored).records() == [0, 4]
-}
-
-test "a reading can be of any type that greater and lesser take" {
-  expect_to_rank<u8>(0, 255)
-  expect_to_rank<F32>(-1.5, 2.5)
-  expect_to_rank<Usd>(0.99, 1.00)
-  expect_to_rank<Text>("", "fig")
-  expect_to_rank<Str>("fig", "plum")
-  expect_to_rank<List<F64>>([], [0.5])
-  expect_to_rank(false, true)
-  expect_to_rank(1s, 1m)
-  expect_to_rank((1, 9.0), (2, 0.0))
-  expect_to_rank(Version { major: 1, minor: 9 }, Version { major: 2, minor: 0 })
 }
 
 data Day { low: F64?, grade: Text? }

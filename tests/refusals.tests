@@ -1,5 +1,6 @@
 // A caller's mistake has to panic, and never get an answer that looks right. Each test also tries
-// the values just inside the limit, so that refusing too much fails it too.
+// the values just inside the limit, so that refusing too much fails it too. A NaN is refused by the
+// ready-made comparisons, so its tests are in comparisons.tests.
 import beats { Bar, Standings, Stretch, Tally, Ties }
 import runtime
 import ./helpers { does_panic, every_series }
@@ -44,6 +45,15 @@ test "a stretch is refused exactly when it's empty, backward or outside the list
   expect was_refused == (start < 0 or end <= start or end > size)
 }
 
+test "a tally refuses a position until it has arrived" {
+  var tally = Tally.of([1, 3, 3, 2], beats.greater, each(Ties.all))
+  has_arrived = each(false, true)
+  if has_arrived { _ = tally.add(5, beats.greater) }
+  whole = Stretch { start: 0, end: 5 }
+  expect does_panic(() => { _ = tally.standings.before(4) }) == not has_arrived
+  expect does_panic(() => { _ = tally.standings.leader(whole) }) == not has_arrived
+}
+
 test "a bar is refused exactly when its height or its width is negative" {
   height = each(Int.min_value(), -1, 0, 1)
   width = each(Int.min_value(), -1, 0, 1)
@@ -60,70 +70,6 @@ test "a bar can't be given a negative length later" {
   })
 
   expect was_refused == (length < 0)
-}
-
-test "greater and lesser refuse a NaN on either side, and no other float" {
-  a = each(0.0 / 0.0, 1.0, F64.infinity())
-  b = each(0.0 / 0.0, 1.0, -F64.infinity())
-  expect does_panic(() => { _ = beats.greater(a, b) }) == (a.is_nan() or b.is_nan())
-  expect does_panic(() => { _ = beats.lesser(a, b) }) == (a.is_nan() or b.is_nan())
-}
-
-test "a NaN inside a tuple passes if the order is settled before it" {
-  reading = each(0.0 / 0.0, 1.0)
-  expect beats.greater((2, reading), (1, 0.0))
-  expect beats.lesser((1, 0.0), (2, reading))
-}
-
-test "a scan refuses a NaN inside a tuple, if it would decide the order or is alone" {
-  ties = each(Ties.all)
-  reading = each(0.0 / 0.0, 1.0)
-  pairs: List<(F64, F64)> = each([(1.0, 2.0), (1.0, reading)], [(1.0, reading)])
-  expect does_panic(() => { _ = beats.scan(pairs, beats.greater, ties) }) == reading.is_nan()
-  expect does_panic(() => { _ = beats.scan(pairs, beats.lesser, ties) }) == reading.is_nan()
-}
-
-// The slow model: the sign of the first difference, or none if a NaN comes before there is one.
-fn plain_order(a: [F64], b: [F64]) -> Int? {
-  for at in 0..min(a.size, b.size) {
-    if a[at].is_nan() or b[at].is_nan() { return none }
-    if a[at] != b[at] {
-      return if a[at] > b[at] { 1 } else { -1 }
-    }
-  }
-
-  (a.size - b.size).sign()
-}
-
-fn expect_order<T: Ordered + Copy>(a: T, b: T, order: Int?) {
-  if order is some(sign) {
-    expect beats.greater(a, b) == (sign > 0) and beats.greater_with_gaps(a, b) == (sign > 0)
-    expect beats.lesser(a, b) == (sign < 0) and beats.lesser_with_gaps(a, b) == (sign < 0)
-  } else {
-    expect does_panic(() => { _ = beats.greater(a, b) })
-    expect does_panic(() => { _ = beats.lesser(a, b) })
-    expect does_panic(() => { _ = beats.greater_with_gaps(a, b) })
-    expect does_panic(() => { _ = beats.lesser_with_gaps(a, b) })
-  }
-}
-
-data Sample { readings: List<F64>, serial: Int }
-Sample is Ordered
-
-test "two real readings are refused exactly when a NaN comes before their order is settled" {
-  choices = [1.0, 2.0, 0.0 / 0.0]
-  var lists = List<List<F64>>()
-  for size in 0..=3 { lists.append(every_series(choices, size)) }
-
-  a = lists[each(0..lists.size)]
-  for b in lists {
-    order = plain_order(a, b)
-    expect_order(a, b, order)
-
-    // A later field settles a tie, but mustn't get the chance after a NaN.
-    by_serial = order.map(sign => if sign == 0 { 1 } else { sign })
-    expect_order(Sample { readings: a, serial: 2 }, Sample { readings: b, serial: 1 }, by_serial)
-  }
 }
 
 test "a scan refuses >= and <=, even for one item, and accepts > and <" {
@@ -178,23 +124,6 @@ test "an empty list calls no comparison, and isn't refused" {
   expect comparisons == 0
 }
 
-test "a lone NaN is refused, and any other lone float is a record" {
-  ties = each(Ties.all)
-  expect does_panic(() => { _ = beats.scan([0.0 / 0.0], beats.greater, ties) })
-  expect does_panic(() => { _ = beats.scan([0.0 / 0.0], beats.lesser, ties) })
-  expect beats.scan([1.5], beats.greater, ties).records() == [0]
-  expect beats.scan([1.5], beats.lesser, ties).records() == [0]
-}
-
-test "a tally refuses a position until it has arrived" {
-  var tally = Tally.of([1, 3, 3, 2], beats.greater, each(Ties.all))
-  has_arrived = each(false, true)
-  if has_arrived { _ = tally.add(5, beats.greater) }
-  whole = Stretch { start: 0, end: 5 }
-  expect does_panic(() => { _ = tally.standings.before(4) }) == not has_arrived
-  expect does_panic(() => { _ = tally.standings.leader(whole) }) == not has_arrived
-}
-
 test "a tally refuses >= when its first item arrives, and no sooner" {
   ties = each(Ties.all)
   var comparisons = 0
@@ -231,46 +160,4 @@ test "only a tally's first item is compared with itself" {
   })
 
   expect was_refused == (odd_one == 0)
-}
-
-test "a tally refuses a NaN when it arrives" {
-  history = List.filled(each(0..3), 1.0)
-  reading = each(0.0 / 0.0, 1.0)
-  was_refused = does_panic(() => {
-    var tally = Tally.of(history, beats.greater, :ties_count)
-    _ = tally.add(reading, beats.greater)
-  })
-
-  expect was_refused == reading.is_nan()
-}
-
-test "the comparisons with gaps refuse a NaN on either side, and nothing else" {
-  readings: List<F64?> = [0.0 / 0.0, none, 1.0, F64.infinity(), -F64.infinity()]
-  a = each(0..5)
-  b = each(0..5)
-  has_nan = a == 0 or b == 0
-  expect does_panic(() => { _ = beats.greater_with_gaps(readings[a], readings[b]) }) == has_nan
-  expect does_panic(() => { _ = beats.lesser_with_gaps(readings[a], readings[b]) }) == has_nan
-}
-
-test "a NaN inside a tuple is refused beside a gap" {
-  reading = each(0.0 / 0.0, 1.0)
-  expect does_panic(() => { _ = beats.greater_with_gaps((2, reading), none) }) == reading.is_nan()
-  expect does_panic(() => { _ = beats.lesser_with_gaps(none, (2, reading)) }) == reading.is_nan()
-}
-
-test "a scan or a tally refuses a NaN among gaps, or alone" {
-  ties = each(Ties.all)
-  reading = each(0.0 / 0.0, 2.0)
-  series: List<F64?> = each([1.0, none, reading], [reading], [none, reading, none], [reading, none])
-  is_nan = reading.is_nan()
-  expect does_panic(() => { _ = beats.scan(series, beats.greater_with_gaps, ties) }) == is_nan
-  expect does_panic(() => { _ = beats.scan(series, beats.lesser_with_gaps, ties) }) == is_nan
-
-  was_refused = does_panic(() => {
-    var tally = Tally<F64?>.new(ties)
-    for item in series { _ = tally.add(item, beats.lesser_with_gaps) }
-  })
-
-  expect was_refused == is_nan
 }
