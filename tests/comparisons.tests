@@ -1,6 +1,7 @@
 // The four ready-made comparisons: what they answer, what they refuse and how quick they are.
 import beats { Stretch, Tally, Ties, is_missing }
 import beats { greater, greater_with_gaps, lesser, lesser_with_gaps }
+import ./callers { Caller }
 import ./helpers { does_panic, every_series }
 
 // What they answer.
@@ -12,13 +13,14 @@ test "infinities are ordered, and the two zeros tie" {
 
 test "the worst real value isn't taken for a gap" {
   ties = each(Ties.all)
+  caller = each(Caller.all)
   coldest: List<F64?> = [0.0, none, -F64.infinity(), none]
   hottest: List<F64?> = [0.0, none, F64.infinity(), none]
   for standings in [
-    beats.scan(coldest, greater_with_gaps, ties),
-    beats.scan(hottest, lesser_with_gaps, ties),
-    beats.scan<Int?>([0, none, Int.min_value(), none], greater_with_gaps, ties, is_missing),
-    beats.scan<Int?>([0, none, Int.max_value(), none], lesser_with_gaps, ties, is_missing),
+    caller.scan(coldest, greater_with_gaps, ties, is_missing),
+    caller.scan(hottest, lesser_with_gaps, ties, is_missing),
+    caller.scan<Int?>([0, none, Int.min_value(), none], greater_with_gaps, ties, is_missing),
+    caller.scan<Int?>([0, none, Int.max_value(), none], lesser_with_gaps, ties, is_missing),
   ] {
     expect standings.before(2) == 0 and standings.after(2) is none
     expect standings.leader(Stretch { start: 1, end: 4 }) == 2
@@ -30,25 +32,26 @@ type Usd = Decimal(2)
 data Version { major: Int, minor: Int }
 Version is Ordered
 
-fn expect_to_rank<T: Ordered + Copy>(low: T, high: T) {
+fn expect_to_rank<T: Ordered + Copy>(low: T, high: T, caller: Caller) {
   expect greater(high, low)
 
   readings: List<T?> = [low, none, high, none, low]
-  expect beats.scan(readings, greater_with_gaps, :ties_ignored).records() == [0, 2]
-  expect beats.scan(readings, lesser_with_gaps, :ties_ignored).records() == [0, 4]
+  expect caller.scan(readings, greater_with_gaps, :ties_ignored, is_missing).records() == [0, 2]
+  expect caller.scan(readings, lesser_with_gaps, :ties_ignored, is_missing).records() == [0, 4]
 }
 
 test "a reading can be of any type that greater and lesser take" {
-  expect_to_rank<u8>(0, 255)
-  expect_to_rank<F32>(-1.5, 2.5)
-  expect_to_rank<Usd>(0.99, 1.00)
-  expect_to_rank<Text>("", "fig")
-  expect_to_rank<Str>("fig", "plum")
-  expect_to_rank<List<F64>>([], [0.5])
-  expect_to_rank(false, true)
-  expect_to_rank(1s, 1m)
-  expect_to_rank((1, 9.0), (2, 0.0))
-  expect_to_rank(Version { major: 1, minor: 9 }, Version { major: 2, minor: 0 })
+  caller = each(Caller.all)
+  expect_to_rank<u8>(0, 255, caller)
+  expect_to_rank<F32>(-1.5, 2.5, caller)
+  expect_to_rank<Usd>(0.99, 1.00, caller)
+  expect_to_rank<Text>("", "fig", caller)
+  expect_to_rank<Str>("fig", "plum", caller)
+  expect_to_rank<List<F64>>([], [0.5], caller)
+  expect_to_rank(false, true, caller)
+  expect_to_rank(1s, 1m, caller)
+  expect_to_rank((1, 9.0), (2, 0.0), caller)
+  expect_to_rank(Version { major: 1, minor: 9 }, Version { major: 2, minor: 0 }, caller)
 }
 
 // What they refuse, which is any NaN that they reach.
@@ -162,15 +165,19 @@ test "a tally refuses a NaN when it arrives" {
 
 test "a scan or a tally refuses a NaN among gaps, or alone" {
   ties = each(Ties.all)
+  caller = each(Caller.all)
   reading = each(0.0 / 0.0, 2.0)
   series: List<F64?> = each([1.0, none, reading], [reading], [none, reading, none], [reading, none])
   is_nan = reading.is_nan()
-  expect does_panic(() => { _ = beats.scan(series, greater_with_gaps, ties) }) == is_nan
-  expect does_panic(() => { _ = beats.scan(series, lesser_with_gaps, ties) }) == is_nan
+  expect does_panic(() => { _ = caller.scan(series, greater_with_gaps, ties, is_missing) })
+    == is_nan
+  expect does_panic(() => { _ = caller.scan(series, lesser_with_gaps, ties, is_missing) }) == is_nan
 
   was_refused = does_panic(() => {
     var tally = Tally<F64?>.new(ties)
-    for item in series { _ = tally.add(item, lesser_with_gaps) }
+    for item in series {
+      _ = caller.add(edit tally, item, lesser_with_gaps, is_missing)
+    }
   })
 
   expect was_refused == is_nan

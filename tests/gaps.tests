@@ -1,6 +1,7 @@
 // Scans and tallies of series with gaps. The comparisons themselves are in comparisons.tests.
 import beats { PastRecord, Report, Standings, Stretch, Tally, Ties }
 import beats { greater_with_gaps, is_missing, lesser_with_gaps }
+import ./callers { Caller }
 import ./helpers { every_series, row }
 
 fn highs(readings: [Int?], ties: Ties) -> Standings {
@@ -50,11 +51,11 @@ test "two gaps tie" {
 }
 
 test "a tally reports on gaps, and counts them in how long a record stood" {
-  var tally = Tally<Int?>.of([9, 7], lesser_with_gaps, :ties_count)
-  expect tally.add(none, lesser_with_gaps) == row(2, 1, [], none, 0)
-  expect tally.add(8, lesser_with_gaps) == row(3, 1, [2], none, 0)
-  expect tally.add(none, lesser_with_gaps) == row(4, 3, [], none, 0)
-  expect tally.add(6, lesser_with_gaps)
+  var tally = Tally<Int?>.of([9, 7], lesser_with_gaps, :ties_count, is_missing)
+  expect tally.add(none, lesser_with_gaps, is_missing) == row(2, 1, [], none, 0)
+  expect tally.add(8, lesser_with_gaps, is_missing) == row(3, 1, [2], none, 0)
+  expect tally.add(none, lesser_with_gaps, is_missing) == row(4, 3, [], none, 0)
+  expect tally.add(6, lesser_with_gaps, is_missing)
     == row(5, none, [1, 3, 4], PastRecord { at: 1, stood_for: 4 }, 1)
 }
 
@@ -124,17 +125,6 @@ test "a trailing gap is unbeaten, and isn't a record" {
   expect standings.unbeaten() == [0, 1, 2]
 }
 
-test "a scan or a tally that isn't told of gaps treats an opening one as any other item" {
-  readings: List<Int?> = [none, none, 3, none, 4]
-  expect beats.scan(readings, greater_with_gaps, :ties_count).records() == [0, 2, 4]
-  expect beats.scan(readings, greater_with_gaps, :ties_ignored).records() == [0, 1, 2, 4]
-
-  var tally = Tally<Int?>.new(each(Ties.all))
-  expect tally.add(none, greater_with_gaps) == row(0, none, [], none, 1)
-  expect tally.add(3, greater_with_gaps) == row(1, none, [0], PastRecord { at: 0, stood_for: 1 }, 2)
-  expect tally.add(none, greater_with_gaps) == row(2, 1, [], none, 0)
-}
-
 test "a gap isn't a record even if the comparison lets it win, and it keeps its neighbors" {
   ties = each(Ties.all)
   var tally = Tally<Int>.new(ties)
@@ -174,6 +164,8 @@ test "is_gap is asked about each item once" {
 
 data Day { low: F64?, grade: Text? }
 
+fn grades_higher(a: Day, b: Day) -> Bool { greater_with_gaps(a.grade, b.grade) }
+
 test "the reading can be a field of the caller's own type" {
   ties = each(Ties.all)
   days = [
@@ -182,11 +174,13 @@ test "the reading can be a field of the caller's own type" {
     Day { low: 1.0, grade: none },
   ]
 
-  expect beats.scan(days, (a, b) => lesser_with_gaps(a.low, b.low), ties).records() == [0, 2]
+  caller = each(Caller.all)
+  cold = caller.scan(days, (a, b) => lesser_with_gaps(a.low, b.low), ties, day => day.low is none)
+  expect cold.records() == [0, 2]
 
   var tally = Tally<Day>.new(ties)
-  for day in days {
-    _ = tally.add(day, (a, b) => greater_with_gaps(a.grade, b.grade))
+  for today in days {
+    _ = caller.add(edit tally, today, grades_higher, day => day.grade is none)
   }
 
   expect tally.standings.records() == [0, 1]
@@ -304,4 +298,26 @@ test "gaps change nothing for the real readings" (
 ) {
   readings = (history + feed).map(reading => reading.map(level => Int(level)))
   expect_plain_answers(readings, history.size, goal, ties)
+}
+
+// The tests from here on leave out is_gap on purpose, since a program that does keeps its answers.
+
+test "a scan or a tally that isn't told of gaps treats an opening one as any other item" {
+  readings: List<Int?> = [none, none, 3, none, 4]
+  expect beats.scan(readings, greater_with_gaps, :ties_count).records() == [0, 2, 4]
+  expect beats.scan(readings, greater_with_gaps, :ties_ignored).records() == [0, 1, 2, 4]
+
+  var tally = Tally<Int?>.new(each(Ties.all))
+  expect tally.add(none, greater_with_gaps) == row(0, none, [], none, 1)
+  expect tally.add(3, greater_with_gaps) == row(1, none, [0], PastRecord { at: 0, stood_for: 1 }, 2)
+  expect tally.add(none, greater_with_gaps) == row(2, 1, [], none, 0)
+}
+
+test "a tally that isn't told of gaps gives the same reports, if a real reading opens it" {
+  var tally = Tally<Int?>.of([9, 7], lesser_with_gaps, :ties_count)
+  expect tally.add(none, lesser_with_gaps) == row(2, 1, [], none, 0)
+  expect tally.add(8, lesser_with_gaps) == row(3, 1, [2], none, 0)
+  expect tally.add(none, lesser_with_gaps) == row(4, 3, [], none, 0)
+  expect tally.add(6, lesser_with_gaps)
+    == row(5, none, [1, 3, 4], PastRecord { at: 1, stood_for: 4 }, 1)
 }
