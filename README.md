@@ -51,29 +51,35 @@ Between two real readings, the ready-made comparisons stop at the first differen
 ## A live feed
 A `Tally` takes items one at a time, and reports what each one beat.
 
-```stet
+```stet file=live_feed.stet
 import local/beats { Stretch, Tally }
 
-test "a live feed" {
+fn main() {
   var tally = Tally.of([30, 50, 20], beats.greater, :ties_ignored)
   morning = tally.snapshot()
 
-  var news = List<Text>()
   for price in [40, 10, 60] {
     report = tally.add(price, beats.greater)
-    for topped in report.reigns_ended { news.push("{price} tops {tally.items[topped]}") }
-    if report.record_before is some(record) { news.push("a record, after {record.stood_for}") }
+    for topped in report.reigns_ended { Console.print("{price} tops {tally.items[topped]}") }
+    if report.record_before is some(record) { Console.print("a record, after {record.stood_for}") }
 
     last_three = Stretch { start: max(0, report.at - 2), end: report.at + 1 }
-    news.push("rolling high {tally.items[tally.standings.leader(last_three)]}")
+    Console.print("rolling high {tally.items[tally.standings.leader(last_three)]}")
   }
 
-  expect news[..3] == ["40 tops 20", "rolling high 50", "rolling high 40"]
-  expect news[3..6] == ["60 tops 50", "60 tops 40", "60 tops 10"]
-  expect news[6..] == ["a record, after 4", "rolling high 60"]
-  expect tally.standings.unbeaten() == [5]
-  expect morning.unbeaten() == [1, 2]
+  Console.print("unbeaten now: {tally.standings.unbeaten()}, this morning: {morning.unbeaten()}")
 }
+```
+```text file=live_feed.txt
+40 tops 20
+rolling high 50
+rolling high 40
+60 tops 50
+60 tops 40
+60 tops 10
+a record, after 4
+rolling high 60
+unbeaten now: [5], this morning: [1, 2]
 ```
 
 Start with `Tally<Int>.new(ties)`, for any type of item, or with `Tally.of(history, is_better, ties)`, which is the same as adding the history in order. **Give every `add` the same comparison.** Nothing checks that you do. A tally refuses `>=` as a scan does, when its first item arrives, and an empty one calls no comparison.

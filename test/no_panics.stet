@@ -1,5 +1,9 @@
 // A program that mustn't panic can scan or tally with a valid order. `stet prove` fails here if it
 // can't rule out the refusal, or show that their loops end.
+//
+// importers.sh checks the same of programs that have added the package. Only this one is proved
+// inside the package's own project, takes its items from outside, has items of a ranged Int, and
+// compares gaps with is_gap left out.
 import beats
 
 must not panic

@@ -1,0 +1,4 @@
+[0, 300000] [0, 300000]
+[0, 300000] [0, 300000]
+[0, 300000] [0, 300000]
+[0, 300000] [0, 300000]

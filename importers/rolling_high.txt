@@ -1,0 +1,4 @@
+0 0
+0 0
+2 2
+1
