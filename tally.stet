@@ -93,6 +93,36 @@ pub fn Tally.add(
   @standings.report_on_latest(edit @streak)
 }
 
+// Carries a scan on by one item, which is the last of these.
+fn Standings.extend<T>(
+  edit self,
+  items: [T],
+  is_better: fn(T, T) -> Bool,
+  ties: Ties,
+  is_gap: fn(T) -> Bool,
+) {
+  require items.size == @size + 1
+
+  claim @size == items.size
+  claim @gaps == old @gaps + [is_gap(items[old @size])]
+  claim @only_end_reigns_of(old self)
+  claim compare.calls.size + @comparisons_saved() <= (old self).comparisons_saved() + 3
+  claim if is_strict_weak_order(items, is_better)
+      and (old self).are_right_for(items, is_better, ties) {
+    @are_right_for(items, is_better, ties)
+  }
+
+  at = @size
+  if at == 0 { refuse_unless_strict(items[at], is_better) }
+
+  place(items, at, is_better, ties, edit @reigns, edit @territories)
+  proof shortcuts_last(@shortcuts, old @territories, @territories)
+  @shortcuts.push(-1)
+  set_shortcut(edit @shortcuts, at, @territories)
+  @gaps.push(is_gap(items[at]))
+  @size = items.size
+}
+
 // `streak` is the latest run of records before this item, and is brought up to date.
 fn Standings.report_on_latest(self, edit streak: Stretch) -> Report {
   require streak.start <= streak.end < @size
@@ -165,6 +195,13 @@ pub fn Tally.snapshot(self) -> Standings {
 // If this is a valid order for the items, the standings are right for them.
 pub spec fn Tally.is_right_under(self, is_better: fn(T, T) -> Bool) -> Bool {
   not is_strict_weak_order(@items, is_better) or @standings.are_right_for(@items, is_better, @ties)
+}
+
+// An item keeps its later neighbor for good, and one that had none can only gain the next item.
+pub spec fn Standings.only_end_reigns_of(self, earlier: Standings) -> Bool {
+  earlier.size < @size and every at in 0..earlier.size {
+    @after(at) == earlier.after(at) or (earlier.after(at) is none and @after(at) == earlier.size)
+  }
 }
 
 // The report says what the standings do about its item.
