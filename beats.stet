@@ -47,11 +47,12 @@ pub fn scan<T>(
 
   claim terminates
   claim result.size == items.size
-  claim result.have_the_gaps_of(items, is_gap)
+
+  // It gives no answer if the first item is better than itself.
+  claim items.size == 0 or not is_better(items[0], items[0])
 
   // It makes at most three comparisons for each item, whatever they answer.
   claim compare.calls.size <= 3 * items.size
-  claim compare.calls.size + result.comparisons_saved() <= 3 * items.size
 
   // A neighbor beats its item, and nothing between them does. If there's none, nothing does.
   claim if is_order {
@@ -74,9 +75,10 @@ pub fn scan<T>(
     every at in 0..items.size { is_first_best(items, is_better, at, result.territory(at)) }
   }
 
-  // A tally that starts from a history relies on these.
+  // Those are the promises to a user. The rest are only for a tally that carries on from this scan.
   claim if is_order { result.are_right_for(items, is_better, ties) }
-  claim items.size == 0 or not is_better(items[0], items[0])
+  claim result.have_the_gaps_of(items, is_gap)
+  claim compare.calls.size + result.comparisons_saved() <= 3 * items.size
 
   if items.first() is some(first) { refuse_unless_strict(first, is_better) }
 
@@ -243,24 +245,7 @@ pub fn Standings.leader(self, stretch: Stretch) -> Size {
 
 // The claims above are written in terms of these definitions.
 
-// These standings are right for as many of the items as they cover.
-pub spec fn Standings.are_right_for<T: Exact>(
-  self,
-  items: [T],
-  is_better: fn(T, T) -> Bool,
-  ties: Ties,
-) -> Bool {
-  follow_the_order(items, is_better, ties, @reigns, @territories)
-}
-
 pub spec fn Standings.has_gap_at(self, at: Int) -> Bool { 0 <= at < @size and @gaps[at] }
-
-pub spec fn Standings.have_the_gaps_of<T: Exact>(self, items: [T], is_gap: fn(T) -> Bool) -> Bool {
-  every at, item in items { @has_gap_at(at) == is_gap(item) }
-}
-
-// Each item saves one of its three comparisons for the later item that betters it.
-pub spec fn Standings.comparisons_saved(self) -> Int { stack_size(@territories) }
 
 // The stretch includes the item, and lies inside its territory.
 pub spec fn Standings.leads(self, at: Size, stretch: Stretch) -> Bool {

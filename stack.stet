@@ -16,7 +16,6 @@ fn find_extents<T>(items: [T], is_better: fn(T, T) -> Bool, ties: Ties) -> Exten
   spec is_order = is_strict_weak_order(items, is_better)
 
   // The first item needs no comparison here, which leaves room for scan's own.
-  claim compare.calls.size <= max(0, 3 * items.size - 1)
   claim compare.calls.size + stack_size(result.territories) <= max(0, 3 * items.size - 1)
 
   claim result.reigns.size == items.size and result.territories.size == items.size

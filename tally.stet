@@ -197,6 +197,23 @@ pub spec fn Tally.is_right_under(self, is_better: fn(T, T) -> Bool) -> Bool {
   not is_strict_weak_order(@items, is_better) or @standings.are_right_for(@items, is_better, @ties)
 }
 
+// These standings are right for as many of the items as they cover.
+pub spec fn Standings.are_right_for<T: Exact>(
+  self,
+  items: [T],
+  is_better: fn(T, T) -> Bool,
+  ties: Ties,
+) -> Bool {
+  follow_the_order(items, is_better, ties, @reigns, @territories)
+}
+
+pub spec fn Standings.have_the_gaps_of<T: Exact>(self, items: [T], is_gap: fn(T) -> Bool) -> Bool {
+  every at, item in items { @has_gap_at(at) == is_gap(item) }
+}
+
+// Each item saves one of its three comparisons for the later item that betters it.
+pub spec fn Standings.comparisons_saved(self) -> Int { stack_size(@territories) }
+
 // An item keeps its later neighbor for good, and one that had none can only gain the next item.
 pub spec fn Standings.only_end_reigns_of(self, earlier: Standings) -> Bool {
   earlier.size < @size and every at in 0..earlier.size {
