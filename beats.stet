@@ -43,7 +43,7 @@ pub fn scan<T>(
   ties: Ties,
   is_gap: fn(T) -> Bool = never_a_gap,
 ) -> Standings {
-  spec is_order = is_strict_weak_order(items, is_better)
+  spec is_valid_order = is_strict_weak_order(items, is_better)
 
   claim terminates
   claim result.size == items.size
@@ -55,7 +55,7 @@ pub fn scan<T>(
   claim compare.calls.size <= 3 * items.size
 
   // A neighbor beats its item, and nothing between them does. If there's none, nothing does.
-  claim if is_order {
+  claim if is_valid_order {
     every at in 0..items.size {
       is_neighbor_before(items, is_better, ties, at, result.before(at))
         and is_neighbor_after(items, is_better, ties, at, result.after(at))
@@ -63,7 +63,7 @@ pub fn scan<T>(
   }
 
   // An item is a record exactly when it isn't a gap, and nothing before it beats it.
-  claim if is_order {
+  claim if is_valid_order {
     every at, item in items {
       result.is_record(at)
         == (not is_gap(item) and is_neighbor_before(items, is_better, ties, at, none))
@@ -71,12 +71,12 @@ pub fn scan<T>(
   }
 
   // In its territory, an item is better than all before it, and no worse than any after it.
-  claim if is_order {
+  claim if is_valid_order {
     every at in 0..items.size { is_first_best(items, is_better, at, result.territory(at)) }
   }
 
   // Those are the promises to a user. The rest are only for a tally that carries on from this scan.
-  claim if is_order { result.are_right_for(items, is_better, ties) }
+  claim if is_valid_order { result.are_right_for(items, is_better, ties) }
   claim result.have_the_gaps_of(items, is_gap)
   claim compare.calls.size + result.comparisons_saved() <= 3 * items.size
 
@@ -227,7 +227,8 @@ pub fn Standings.leader(self, stretch: Stretch) -> Size {
   var early = stretch.start, late = stretch.end - 1
   proof steps_are_few(self, late, stretch.start)
 
-  // This is a `for` so that adding the package can see that it ends, without claims.
+  // A plain `loop` would give the same answers. But `stet add` reads no claims, and would warn each
+  // importer that it may not end.
   for passed in stretch.start..stretch.end {
     invariant passed <= early < stretch.end and @territories[early].start <= stretch.start
     invariant stretch.start <= late < stretch.end <= @territories[late].end

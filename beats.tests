@@ -53,7 +53,7 @@ fn expect_plain_neighbors(levels: [Int], ties: Ties) {
   for at, level in levels {
     to_beat = if ties is :ties_count { level } else { level + 1 }
     before = levels[..at].find_last_where(other => other >= to_beat)
-    after = levels[at + 1..].find_where(other => other >= to_beat).map(gap => at + 1 + gap)
+    after = levels[at + 1..].find_where(other => other >= to_beat).map(offset => at + 1 + offset)
     expect standings.before(at) == before
     expect standings.after(at) == after
     expect standings.reign(at).start == (before else -1) + 1

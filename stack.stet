@@ -13,14 +13,14 @@ data Extents { reigns: List<Stretch>, territories: List<Stretch> }
 
 // The pass over the items, which is all of a scan that largest_block needs.
 fn find_extents<T>(items: [T], is_better: fn(T, T) -> Bool, ties: Ties) -> Extents {
-  spec is_order = is_strict_weak_order(items, is_better)
+  spec is_valid_order = is_strict_weak_order(items, is_better)
 
   // The first item needs no comparison here, which leaves room for scan's own.
   claim compare.calls.size + stack_size(result.territories) <= max(0, 3 * items.size - 1)
 
   claim result.reigns.size == items.size and result.territories.size == items.size
   claim are_extents(result.reigns, result.territories, items.size)
-  claim if is_order {
+  claim if is_valid_order {
     follow_the_order(items, is_better, ties, result.reigns, result.territories)
   }
 
@@ -31,7 +31,7 @@ fn find_extents<T>(items: [T], is_better: fn(T, T) -> Bool, ties: Ties) -> Exten
     invariant compare.calls.size + stack_size(territories) <= max(0, 3 * at - 1)
 
     // The answers are right for the items so far, which is why a tally can carry on from any point.
-    invariant if is_order {
+    invariant if is_valid_order {
       follow_the_order(items, is_better, ties, reigns, territories)
     }
 
@@ -57,7 +57,7 @@ fn place<T>(
   require at < items.size, reigns.size == at, territories.size == at
   proved require are_extents(reigns, territories, at)
 
-  spec is_in_order = is_strict_weak_order(items, is_better)
+  spec was_right_so_far = is_strict_weak_order(items, is_better)
     and follow_the_order(items, is_better, ties, old reigns, old territories)
 
   // Each comparison but two takes an item off the stack.
@@ -67,7 +67,7 @@ fn place<T>(
   claim reigns.size == at + 1 and territories.size == at + 1
   claim are_extents(reigns, territories, at + 1)
   claim carry_on(reigns, old reigns) and carry_on(territories, old territories)
-  claim if is_in_order {
+  claim if was_right_so_far {
     follow_the_order(items, is_better, ties, reigns, territories)
   }
 
@@ -79,14 +79,15 @@ fn place<T>(
     invariant top < at - taken
     invariant compare.calls.size + stack_size(territories) <= stack_size(old territories)
     invariant reigns.size == at and territories.size == at
-    invariant are_extents(reigns, territories, at + 1) and are_ended_from(territories, top + 1)
+    invariant are_extents(reigns, territories, at + 1)
+      and is_stack_cleared_from(territories, top + 1)
     invariant carry_on(reigns, old reigns) and carry_on(territories, old territories)
     invariant every below in 0..top + 1 { reigns[below].end != at }
-    invariant if is_in_order {
+    invariant if was_right_so_far {
       follow_the_order(items, is_better, ties, reigns, territories)
     }
 
-    invariant if is_in_order {
+    invariant if was_right_so_far {
       every passed in top + 1..at { is_better(items[at], items[passed]) }
     }
 

@@ -8,7 +8,7 @@ spec fn are_extents(reigns: [Stretch], territories: [Stretch], size: Int) -> Boo
     and surround_their_items(reigns, size)
     and surround_their_items(territories, size)
     and never_overlap(territories)
-    and leave_no_gap(territories)
+    and are_taken_over(territories)
     and are_stacked(territories)
     and end_on_the_stack(reigns, territories)
 }
@@ -28,7 +28,7 @@ spec fn never_overlap(territories: [Stretch]) -> Bool {
 }
 
 // The item that ends a territory takes all of it over, so no stretch is left without a leader.
-spec fn leave_no_gap(territories: [Stretch]) -> Bool {
+spec fn are_taken_over(territories: [Stretch]) -> Bool {
   every later in 0..territories.size {
     every at in 0..later {
       if territories[at].end == later { territories[later].start <= territories[at].start }
@@ -54,7 +54,7 @@ spec fn end_on_the_stack(reigns: [Stretch], territories: [Stretch]) -> Bool {
 }
 
 // The item that's being placed has cleared the stack from `start` on, and has gone no further.
-spec fn are_ended_from(territories: [Stretch], start: Int) -> Bool {
+spec fn is_stack_cleared_from(territories: [Stretch], start: Int) -> Bool {
   next = territories.size
   0 <= start <= next
     and (start == 0 or territories[start - 1].end == no_end)

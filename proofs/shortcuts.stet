@@ -35,7 +35,7 @@ spec fn can_join(shortcuts: [Link], at: Int) -> Bool {
 proof fn shortcuts_last(shortcuts: [Link], earlier: [Stretch], territories: [Stretch]) {
   require shortcuts.size == earlier.size, territories.size == earlier.size + 1
   require are_shortcuts(shortcuts, earlier), surround_their_items(earlier, earlier.size)
-  require carry_on(territories, earlier), never_overlap(territories), leave_no_gap(territories)
+  require carry_on(territories, earlier), never_overlap(territories), are_taken_over(territories)
 
   claim are_shortcuts(shortcuts, territories)
 }

@@ -45,8 +45,8 @@ fn plain_report(levels: [Int], ties: Ties) -> Report {
   beaten_by = levels[..at].find_last_where(level => does_beat(level, levels[at], ties))
   var ended = List<Size>()
   for earlier in 0..at {
-    gap = levels[earlier + 1..].find_where(level => does_beat(level, levels[earlier], ties))
-    if gap == at - earlier - 1 { ended.push(earlier) }
+    offset = levels[earlier + 1..].find_where(level => does_beat(level, levels[earlier], ties))
+    if offset == at - earlier - 1 { ended.push(earlier) }
   }
 
   are_records = List.filled_by(levels.size, own => {
