@@ -5,5 +5,12 @@ import ./beats { Report, Standings, Stretch, Tally, Ties }
 part proved/gaps, proved/scans, proved/tallies, proved/weighting
 part proofs/gaps, proofs/weighting
 
-// A claim can't count the calls of a closure, so the comparison needs a name.
-fn look_up(better: Set<(Int, Int)>, a: Int, b: Int) -> Bool { better.has((a, b)) }
+// A generic function is only proved for the closures that it's given. A judge stands for every
+// is_better, valid or not, and every is_gap. The items are labels, `wins` lists the pairs in which
+// the first is better, and `gaps` lists the gaps.
+pub data Judge { wins: Set<(Int, Int)>, gaps: Set<Int> }
+
+// A claim can't count the calls of a closure, so it counts the calls of this.
+pub fn Judge.is_better(self, a: Int, b: Int) -> Bool { @wins.has((a, b)) }
+
+pub fn Judge.is_gap(self, item: Int) -> Bool { @gaps.has(item) }

@@ -2,42 +2,30 @@
 
 part of proved
 
-// A generic function is only proved for the comparisons that it's given. This one stands for all of
-// them, valid or not: the items are labels, and `better` lists the pairs in which the first wins.
-// In the same way, `gaps` stands for every is_gap.
-pub fn scan_by_any_comparison(
-  items: [Int],
-  better: Set<(Int, Int)>,
-  gaps: Set<Int>,
-  ties: Ties,
-) -> Standings {
+// This stands for every scan, so it also has scan's own claims proved for every comparison.
+pub fn scan_by_any_comparison(items: [Int], judge: Judge, ties: Ties) -> Standings {
   claim never panics except [beats.refuse_unless_strict]
   claim terminates
 
   // It gives no answer if the first item is better than itself.
-  claim items.size == 0 or not better.has((items[0], items[0]))
+  claim items.size == 0 or not judge.is_better(items[0], items[0])
 
   // scan's own bound counts the calls of its helper. No call of the comparison goes around that.
-  claim look_up.calls.size == beats.compare.calls.size
-  claim if succeeds { look_up.calls.size <= 3 * items.size }
+  claim Judge.is_better.calls.size == beats.compare.calls.size
+  claim if succeeds { Judge.is_better.calls.size <= 3 * items.size }
 
-  beats.scan(items, (a, b) => look_up(better, a, b), ties, a => gaps.has(a))
+  beats.scan(items, (a, b) => judge.is_better(a, b), ties, a => judge.is_gap(a))
 }
 
 // A scan is only refused if its first item is better than itself, so a valid order never is.
-pub fn scan_without_refusal(
-  items: [Int],
-  better: Set<(Int, Int)>,
-  gaps: Set<Int>,
-  ties: Ties,
-) -> Standings {
+pub fn scan_without_refusal(items: [Int], judge: Judge, ties: Ties) -> Standings {
   proved require items.size == 0
-    or not better.has((items[0], items[0]))
-    or is_strict_weak_order(items, (a, b) => better.has((a, b)))
+    or not judge.is_better(items[0], items[0])
+    or is_strict_weak_order(items, (a, b) => judge.is_better(a, b))
 
   claim never panics
 
-  scan_by_any_comparison(items, better, gaps, ties)
+  scan_by_any_comparison(items, judge, ties)
 }
 
 // Someone who writes >= is never given standings, unless there are no items to be wrong about.
@@ -48,20 +36,14 @@ pub fn scan_by_at_least(items: [Int], ties: Ties) -> Standings {
 }
 
 // A stretch is credited to the earliest of its best items.
-pub fn leader_by_any_comparison(
-  items: [Int],
-  better: Set<(Int, Int)>,
-  gaps: Set<Int>,
-  ties: Ties,
-  stretch: Stretch,
-) -> Size {
+pub fn leader_by_any_comparison(items: [Int], judge: Judge, ties: Ties, stretch: Stretch) -> Size {
   require stretch.start < stretch.end <= items.size
 
-  claim if is_strict_weak_order(items, (a, b) => better.has((a, b))) {
-    beats.is_first_best(items, (a, b) => better.has((a, b)), result, stretch)
+  claim if is_strict_weak_order(items, (a, b) => judge.is_better(a, b)) {
+    beats.is_first_best(items, (a, b) => judge.is_better(a, b), result, stretch)
   }
 
-  scan_by_any_comparison(items, better, gaps, ties).leader(stretch)
+  scan_by_any_comparison(items, judge, ties).leader(stretch)
 }
 
 // "The warmest since" is never a lie. This uses none of the package's definitions, so it would

@@ -6,8 +6,7 @@ part of proved
 pub fn tally_by_any_comparison(
   items: [Int],
   history_size: Size?,
-  better: Set<(Int, Int)>,
-  gaps: Set<Int>,
+  judge: Judge,
   ties: Ties,
 ) -> Tally<Int> {
   require (history_size else 0) <= items.size
@@ -15,87 +14,76 @@ pub fn tally_by_any_comparison(
   claim never panics except [beats.refuse_unless_strict]
   claim terminates
   claim result.items == items and result.ties == ties
-  claim result.is_right_under((a, b) => look_up(better, a, b))
-  claim result.standings.have_the_gaps_of(items, a => gaps.has(a))
+  claim result.is_right_under((a, b) => judge.is_better(a, b))
+  claim result.standings.have_the_gaps_of(items, a => judge.is_gap(a))
 
   // It gives no answer if the first item is better than itself, however that arrives.
-  claim items.size == 0 or not better.has((items[0], items[0]))
+  claim items.size == 0 or not judge.is_better(items[0], items[0])
 
-  claim look_up.calls.size == beats.compare.calls.size
-  claim if succeeds { look_up.calls.size <= 3 * items.size }
+  claim Judge.is_better.calls.size == beats.compare.calls.size
+  claim if succeeds { Judge.is_better.calls.size <= 3 * items.size }
 
   var tally = if history_size is some(size) {
-    Tally.of(items[..size], (a, b) => look_up(better, a, b), ties, a => gaps.has(a))
+    Tally.of(items[..size], (a, b) => judge.is_better(a, b), ties, a => judge.is_gap(a))
   } else {
     Tally<Int>.new(ties)
   }
 
   for at in (history_size else 0)..items.size {
     invariant tally.items == items[..at] and tally.ties == ties
-    invariant tally.is_right_under((a, b) => look_up(better, a, b))
-    invariant tally.standings.have_the_gaps_of(tally.items, a => gaps.has(a))
-    invariant at == 0 or not better.has((items[0], items[0]))
-    invariant look_up.calls.size == beats.compare.calls.size
+    invariant tally.is_right_under((a, b) => judge.is_better(a, b))
+    invariant tally.standings.have_the_gaps_of(tally.items, a => judge.is_gap(a))
+    invariant at == 0 or not judge.is_better(items[0], items[0])
+    invariant Judge.is_better.calls.size == beats.compare.calls.size
     invariant beats.compare.calls.size + tally.standings.comparisons_saved() <= 3 * at
 
-    _ = tally.add(items[at], (a, b) => look_up(better, a, b), a => gaps.has(a))
+    _ = tally.add(items[at], (a, b) => judge.is_better(a, b), a => judge.is_gap(a))
   }
 
   tally
 }
 
 // A history is only refused if a scan of it would be.
-pub fn start_without_refusal(
-  items: [Int],
-  better: Set<(Int, Int)>,
-  gaps: Set<Int>,
-  ties: Ties,
-) -> Tally<Int> {
-  proved require items.size == 0 or not better.has((items[0], items[0]))
+pub fn start_without_refusal(items: [Int], judge: Judge, ties: Ties) -> Tally<Int> {
+  proved require items.size == 0 or not judge.is_better(items[0], items[0])
 
   claim never panics
 
-  Tally.of(items, (a, b) => look_up(better, a, b), ties, a => gaps.has(a))
+  Tally.of(items, (a, b) => judge.is_better(a, b), ties, a => judge.is_gap(a))
 }
 
 // An addition is only refused if it's the first item, and is better than itself.
-pub fn add_without_refusal(
-  edit tally: Tally<Int>,
-  item: Int,
-  better: Set<(Int, Int)>,
-  gaps: Set<Int>,
-) -> Report {
-  proved require tally.items.size > 0 or not better.has((item, item))
+pub fn add_without_refusal(edit tally: Tally<Int>, item: Int, judge: Judge) -> Report {
+  proved require tally.items.size > 0 or not judge.is_better(item, item)
 
   claim never panics
 
-  tally.add(item, (a, b) => look_up(better, a, b), a => gaps.has(a))
+  tally.add(item, (a, b) => judge.is_better(a, b), a => judge.is_gap(a))
 }
 
 // A tally's standings are the very value that a scan returns, so no question can tell them apart.
 pub fn tally_beside_a_scan(
   items: [Int],
   history_size: Size?,
-  better: Set<(Int, Int)>,
-  gaps: Set<Int>,
+  judge: Judge,
   ties: Ties,
 ) -> (Standings, Standings) {
   require (history_size else 0) <= items.size
 
-  claim if is_strict_weak_order(items, (a, b) => better.has((a, b))) {
+  claim if is_strict_weak_order(items, (a, b) => judge.is_better(a, b)) {
     identical(result.0, result.1)
   }
 
-  live = tally_by_any_comparison(items, history_size, better, gaps, ties).standings
-  scanned = beats.scan(items, (a, b) => look_up(better, a, b), ties, a => gaps.has(a))
-  proof if is_strict_weak_order(items, (a, b) => better.has((a, b))) {
+  live = tally_by_any_comparison(items, history_size, judge, ties).standings
+  scanned = beats.scan(items, (a, b) => judge.is_better(a, b), ties, a => judge.is_gap(a))
+  proof if is_strict_weak_order(items, (a, b) => judge.is_better(a, b)) {
     beats.only_one_is_right(
       live,
       scanned,
       items,
-      (a, b) => better.has((a, b)),
+      (a, b) => judge.is_better(a, b),
       ties,
-      a => gaps.has(a),
+      a => judge.is_gap(a),
     )
   }
 
@@ -104,12 +92,7 @@ pub fn tally_beside_a_scan(
 
 // Over a whole feed, a reign is reported as ended by its item's later neighbor and by nothing else,
 // even if the comparison isn't a valid order.
-pub fn report_on_a_feed(
-  edit tally: Tally<Int>,
-  feed: [Int],
-  better: Set<(Int, Int)>,
-  gaps: Set<Int>,
-) -> List<Report> {
+pub fn report_on_a_feed(edit tally: Tally<Int>, feed: [Int], judge: Judge) -> List<Report> {
   claim result.size == feed.size
   claim every turn, report in result {
     report.at == (old tally).items.size + turn
@@ -126,7 +109,7 @@ pub fn report_on_a_feed(
         and tally.standings.are_ended_by(report.reigns_ended, report.at)
     }
 
-    reports.push(tally.add(item, (a, b) => look_up(better, a, b), a => gaps.has(a)))
+    reports.push(tally.add(item, (a, b) => judge.is_better(a, b), a => judge.is_gap(a)))
   }
 
   reports
