@@ -54,6 +54,9 @@ expect_release every_question 'must terminate'
 expect_release every_question 'must only panic explicitly'
 
 # From README.md.
+expect_release weather
 expect_release live_feed 'must only panic explicitly'
+expect_release gaps
+expect_release sign
 
 exit $status
