@@ -202,7 +202,7 @@ Heights and widths are whole numbers from 0 up, so measure fractions in a smalle
 
 ### NaNs
 - A plain `>` isn't a valid order where there's a NaN. So the ready-made comparisons panic on a NaN, even a lone one.
-- A NaN inside a tuple, a list or a record may pass, if the order is settled before it's reached, as in (2, NaN) against (1, 0.0).
+- A NaN inside a tuple, a list or a record passes only if the order of two real readings is settled before it's reached, as in (2, NaN) against (1, 0.0).
 - A NaN isn't a gap. It panics, even beside a gap.
 
 ### Gaps at either end
@@ -249,7 +249,7 @@ This table and the next are proved for Int items, under both rules for ties, and
 | Starting a tally and adding to it always end. A tally of n items, counting its history, has called your comparison at most 3n times. | `tally_by_any_comparison` in proved/tallies.stet |
 | A tally is refused exactly when its first item is better than itself. It panics only for that, or if your comparison or `is_gap` does. | `tally_by_any_comparison`, `start_without_refusal` and `add_without_refusal` in proved/tallies.stet |
 | An addition reports a reign as ended exactly when it's that item's later neighbor, earliest first. However many items follow, none is missed or reported twice. | `report_on_a_feed` in proved/tallies.stet |
-| The rest of a report agrees with the tally's standings. | `add` in tally.stet |
+| A report's position, earlier neighbor, record before and records in a row agree with the tally's standings. | `add` in tally.stet |
 
 ### With gaps
 These are proved for a scan of Int readings that's given `is_missing` and either of the comparisons with gaps, under both rules for ties.
